@@ -1,0 +1,95 @@
+// Interval arithmetic on real numbers that aren't negative. Every operation rounds its lower end
+// down and its upper end up, so the true result always stays between them.
+import big { Nat }
+
+// A real number from low / 2^bits to high / 2^bits.
+pub data Interval { low: Nat, high: Nat, bits: Size }
+
+pub fn natural(n: Int) -> Nat { Nat.from_u64(u64(n)) }
+
+fn divide_down(dividend: Nat, divisor: Nat) -> Nat {
+  division = dividend.div_rem(divisor) else panic("the divisor is positive")
+  division.quotient
+}
+
+fn divide_up(dividend: Nat, divisor: Nat) -> Nat {
+  division = dividend.div_rem(divisor) else panic("the divisor is positive")
+  if division.remainder.is_zero() { division.quotient } else { division.quotient.add(natural(1)) }
+}
+
+fn shift_up(n: Nat, bits: Size) -> Nat {
+  is_exact = n.low_bits(bits).is_zero()
+  if is_exact { n.shr(bits) } else { n.shr(bits).add(natural(1)) }
+}
+
+pub fn Interval.ratio(numerator: Int, denominator: Int, bits: Size) -> Interval {
+  scaled = natural(numerator).shl(bits)
+  Interval { low: scaled, high: scaled, bits }.over(denominator)
+}
+
+pub fn Interval.plus(self, other: Interval) -> Interval {
+  require other.bits == @bits
+
+  Interval { low: @low.add(other.low), high: @high.add(other.high), bits: @bits }
+}
+
+// The caller has to know that the true difference isn't negative, which makes 0 a lower bound.
+pub fn Interval.minus(self, other: Interval) -> Interval {
+  require other.bits == @bits
+
+  low = @low.checked_sub(other.high) else Nat.zero()
+  high = @high.checked_sub(other.low) else panic("the true difference isn't negative")
+  Interval { low, high, bits: @bits }
+}
+
+pub fn Interval.product(self, other: Interval) -> Interval {
+  require other.bits == @bits
+
+  low = @low.mul(other.low).shr(@bits)
+  Interval { low, high: shift_up(@high.mul(other.high), @bits), bits: @bits }
+}
+
+pub fn Interval.quotient(self, other: Interval) -> Interval {
+  require other.bits == @bits
+
+  low = divide_down(@low.shl(@bits), other.high)
+  Interval { low, high: divide_up(@high.shl(@bits), other.low), bits: @bits }
+}
+
+pub fn Interval.times(self, factor: Int) -> Interval {
+  Interval { low: @low.mul(natural(factor)), high: @high.mul(natural(factor)), bits: @bits }
+}
+
+pub fn Interval.over(self, divisor: Int) -> Interval {
+  require divisor > 0
+
+  by = natural(divisor)
+  Interval { low: divide_down(@low, by), high: divide_up(@high, by), bits: @bits }
+}
+
+// Multiplies by 10^places, which gives a value in units of that decimal place.
+pub fn Interval.in_units(self, places: Size) -> Interval {
+  scale = natural(10).pow(places)
+  Interval { low: @low.mul(scale), high: @high.mul(scale), bits: @bits }
+}
+
+// Allows for a further term that's somewhere from 0 to this one.
+pub fn Interval.or_less(self) -> Interval { Interval { ..self, low: Nat.zero() } }
+
+pub fn Interval.with_fewer_bits(self, bits: Size) -> Interval {
+  require bits <= @bits
+
+  Interval { low: @low.shr(@bits - bits), high: shift_up(@high, @bits - bits), bits }
+}
+
+// Returns a whole number that isn't below any value in the interval.
+pub fn Interval.ceiling(self) -> Nat { shift_up(@high, @bits) }
+
+// Returns the nearest whole number, or none if the two ends round differently.
+pub fn Interval.nearest(self) -> Nat? {
+  require @bits > 0
+
+  half = natural(1).shl(@bits - 1)
+  rounded = @low.add(half).shr(@bits)
+  if rounded == @high.add(half).shr(@bits) { rounded } else { none }
+}
