@@ -1,0 +1,96 @@
+// Logarithms and sines from their power series, as intervals that hold the true values. Nothing
+// here or elsewhere in the program uses floating point.
+import ./interval { Interval }
+
+// The constants that the series need, at one precision.
+pub type Series {
+  pub readonly bits: Size,
+  ln_2: Interval,
+  pub readonly ln_10: Interval,
+  pub readonly degree: Interval,  // one degree in radians
+}
+
+pub fn Series.new(bits: Size) -> Series {
+  ln_2 = artanh(Interval.ratio(1, 3, bits)).times(2)
+  ln_10 = ln_2.times(3).plus(artanh(Interval.ratio(1, 9, bits)).times(2))  // 10 = 2^3 * 5/4
+
+  // This is Machin's formula.
+  quarter_pi =
+    arctan(Interval.ratio(1, 5, bits)).times(4).minus(arctan(Interval.ratio(1, 239, bits)))
+  Series { bits, ln_2, ln_10, degree: quarter_pi.over(45) }
+}
+
+// The common logarithm of numerator / denominator.
+pub fn Series.log(self, numerator: Int, denominator: Int) -> Interval {
+  require 0 < denominator <= numerator
+
+  // Halving brings the number y below 2, and ln y = 2 artanh((y - 1) / (y + 1)).
+  var base = denominator, halvings = 0
+  while numerator / 2 >= base {
+    base *= 2
+    halvings += 1
+  }
+
+  rest = artanh(Interval.ratio(numerator - base, numerator + base, @bits)).times(2)
+  @ln_2.times(halvings).plus(rest).quotient(@ln_10)
+}
+
+// The sine of numerator / denominator degrees.
+pub fn Series.sine(self, numerator: Int, denominator: Int) -> Interval {
+  // Up to 99 degrees, each term is less than half of the one before.
+  require denominator > 0, 0 <= numerator <= 99 * denominator
+
+  angle = @degree.times(numerator).over(denominator)
+  square = angle.product(angle)
+  var sums = Sums.new(@bits), term = angle, exponent = 1
+  while not is_negligible(term) {
+    sums.add(exponent, term)
+    term = term.product(square).over((exponent + 1) * (exponent + 2))
+    exponent += 2
+  }
+
+  sums.allow_for_rest(term)
+  sums.alternating()
+}
+
+fn artanh(z: Interval) -> Interval { odd_powers(z).total() }
+fn arctan(z: Interval) -> Interval { odd_powers(z).alternating() }
+
+// The terms z^n / n for odd n. Callers keep z within 1/3, so each is below half of the one before.
+fn odd_powers(z: Interval) -> Sums {
+  square = z.product(z)
+  var sums = Sums.new(z.bits), power = z, exponent = 1
+  while not is_negligible(power) {
+    sums.add(exponent, power.over(exponent))
+    power = power.product(square)
+    exponent += 2
+  }
+
+  sums.allow_for_rest(power)
+  sums
+}
+
+// An upper end is always rounded up, so it never reaches 0.
+fn is_negligible(term: Interval) -> Bool { term.high.bit_length() <= 2 }
+
+// A series of odd powers, with the terms for 1, 5, 9, … kept apart from those for 3, 7, 11, …
+type Sums { first: Interval, second: Interval }
+
+fn Sums.new(bits: Size) -> Sums {
+  zero = Interval.ratio(0, 1, bits)
+  Sums { first: zero, second: zero }
+}
+
+fn Sums.add(edit self, exponent: Int, term: Interval) {
+  if exponent % 4 == 1 { @first = @first.plus(term) } else { @second = @second.plus(term) }
+}
+
+// Terms that at least halve each time add up to no more than twice the first of them.
+fn Sums.allow_for_rest(edit self, next_term: Interval) {
+  rest = next_term.times(2).or_less()
+  @first = @first.plus(rest)
+  @second = @second.plus(rest)
+}
+
+fn Sums.total(self) -> Interval { @first.plus(@second) }
+fn Sums.alternating(self) -> Interval { @first.minus(@second) }
