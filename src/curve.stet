@@ -1,0 +1,77 @@
+// The functions that a table can list, their values, and bounds on their derivatives.
+import big { Nat }
+import ./interval { Interval }
+import ./series { Series }
+
+// An entry is kept in units of its last place, in one Int.
+pub const max_places = 18
+pub type Places = Int where 1 <= it <= max_places
+
+// Arguments are counted in trillionths, which is finer than any row or worked example needs.
+pub const argument_places = 12
+pub const one = 1_000_000_000_000
+
+// This reaches past both tables' ends, since differences look a few rows ahead.
+pub type Argument = Int where 0 <= it <= 99 * one
+pub type Step = Int where 1 <= it <= one
+
+pub table Curve | first: Argument | last: Argument | widest_step: Step {
+  log           | one             | 10 * one       | one / 10
+  sin           | 0               | 90 * one       | one
+}
+
+const standard_series = Series.new(256)
+
+// Returns a narrow interval that holds the value at x.
+pub fn Curve.value(self, x: Argument) -> Interval { @value_by(standard_series, x) }
+
+fn Curve.value_by(self, series: Series, x: Argument) -> Interval {
+  match self {
+    :log => series.log(x, one)
+    :sin => series.sine(x, one)
+  }
+}
+
+// Returns the value at x, correctly rounded, in units of the last place.
+pub fn Curve.rounded(self, x: Argument, places: Size) -> Nat {
+  @rounded_from(standard_series, x, places)
+}
+
+// The only rational values are 0, 1/2 and 1. With at least one place, none of those is a tie, so
+// enough bits always settle the rounding.
+fn Curve.rounded_from(self, series: Series, x: Argument, places: Size) -> Nat {
+  require places >= 1
+
+  if @value_by(series, x).in_units(places).nearest() is some(rounded) { return rounded }
+  @rounded_from(Series.new(2 * series.bits), x, places)
+}
+
+// The result's upper end is at least step^order times the size of that derivative, anywhere from
+// `from` to `to`. By the mean value theorem, that also bounds the differences of that order.
+pub fn Curve.derivative_bound(
+  self,
+  order: Size,
+  step: Step,
+  from: Argument,
+  to: Argument,
+) -> Interval {
+  require order >= 1, @first <= from <= to
+
+  var bound = Interval.ratio(1, 1, standard_series.bits)
+  match self {
+    // The size is (order - 1)! / (x^order ln 10), which falls as x grows.
+    :log => {
+      for k in 0..order { bound = bound.times(max(k, 1)).times(step).over(from) }
+      bound.quotient(standard_series.ln_10)
+    }
+
+    // Each derivative brings a factor of one degree. An even one is a sine, which rises up to 90.
+    :sin => {
+      for _ in 0..order {
+        bound = bound.product(standard_series.degree).times(step).over(one)
+      }
+
+      if order % 2 == 0 and to < 90 * one { bound.product(@value(to)) } else { bound }
+    }
+  }
+}

@@ -1,0 +1,41 @@
+import big { Integer }
+import ./interval { natural }
+
+test "matches the printed tables of old" {
+  expect Curve.log.rounded(2 * one, 7) == natural(3010300)
+  expect Curve.log.rounded(7 * one, 14) == natural(84509804001426)
+  expect Curve.log.rounded(10 * one, 5) == natural(100000)
+  expect Curve.sin.rounded(45 * one, 10) == natural(7071067812)
+  expect Curve.sin.rounded(30 * one, 1) == natural(5)
+  expect Curve.sin.rounded(0, 18) == natural(0)
+}
+
+test "adds bits until the rounding is settled" {
+  curve = each(Curve.all)
+  expect curve.value_by(Series.new(16), 3 * one).in_units(18).nearest() is none
+  expect curve.rounded_from(Series.new(16), 3 * one, 18) == curve.rounded(3 * one, 18)
+}
+
+type Order = Int where 1 <= it <= 8
+type Position = Int where 0 <= it <= 900
+
+test "a derivative's bound holds the differences" (curve: Curve, order: Order, at: Position) {
+  step = curve.widest_step / 10
+  from = curve.first + at * step
+  var column = List.filled_by(order + 1, k => curve.value(from + k * step).low.to_integer())
+  for _ in 0..order {
+    column = List.filled_by(column.size - 1, k => column[k + 1].sub(column[k]))
+  }
+
+  bound = curve.derivative_bound(order, step, from, from + order * step)
+  expect column[0].magnitude.compare(bound.high) <= 0
+}
+
+test "the bounds are no looser than they need to be" {
+  // 1 / (4 ln 10), 7! / ln 10, (pi / 180)^2 / 2 and pi / 180
+  expect Curve.log.derivative_bound(2, one, 2 * one, 3 * one).in_units(6).ceiling()
+    == natural(108574)
+  expect Curve.log.derivative_bound(8, one, one, 3 * one).ceiling() == natural(2189)
+  expect Curve.sin.derivative_bound(2, one, 0, 30 * one).in_units(9).ceiling() == natural(152309)
+  expect Curve.sin.derivative_bound(1, one, 0, 30 * one).in_units(6).ceiling() == natural(17454)
+}
