@@ -1,4 +1,3 @@
-import big { Integer }
 import ./interval { natural }
 
 test "matches the printed tables of old" {
