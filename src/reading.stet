@@ -1,0 +1,79 @@
+// What a reader does between two rows, and how wrong the answer can be.
+import ./curve { Step }
+
+// An error, in hundredths of a unit of the last place.
+pub type Hundredths = Int where 0 <= it <= 1000
+
+// The curve is never further than this from the straight line between two rows.
+pub const max_bend = 50
+pub type Bend = Int where 0 <= it <= max_bend
+
+// Rounding the entries costs half a unit, and so does rounding the correction.
+pub fn stated_error(bend: Bend) -> Hundredths {
+  claim result <= 150
+
+  50 + 50 + bend
+}
+
+// The amount to add to a row's entry, for an argument that's `past` beyond the row. It's that
+// fraction of the difference, rounded to a whole number, with halves going up.
+pub fn correction(difference: Int, past: Int, step: Step) -> Int {
+  require difference >= 0, 0 <= past <= step
+  claim -step < 2 * (result * step - difference * past) <= step
+
+  Int((2 * i128(difference) * past + step) / (2 * step))
+}
+
+// The true values of a curve at two rows and at a point between them, in units of the last place.
+// They're fractions over any `scale`, so they come as close to real numbers as anyone likes.
+pub spec data Truth { scale: Int, at_row: Int, at_next_row: Int, between: Int }
+
+// If both entries are correctly rounded, and the curve stays within `bend` of the straight line,
+// then a reader's answer is within the stated error.
+pub proof fn reading_is_within_stated_error(
+  truth: Truth,
+  entry: Int,
+  difference: Int,
+  past: Int,
+  step: Step,
+  bend: Bend,
+) {
+  require truth.scale > 0, 0 <= difference <= Int.max_value(), 0 <= past <= step
+  require 2 * (entry * truth.scale - truth.at_row).abs() <= truth.scale
+  require 2 * ((entry + difference) * truth.scale - truth.at_next_row).abs() <= truth.scale
+  require 100
+      * (truth.at_row * (step - past) + truth.at_next_row * past - truth.between * step).abs()
+    <= bend * truth.scale * step
+  claim 100 * ((entry + correction(difference, past, step)) * truth.scale - truth.between).abs()
+    <= stated_error(bend) * truth.scale
+
+  // The answer's error is a weighted mean of the entries' errors, plus the rounding and the bend.
+  scale = truth.scale
+  added = correction(difference, past, step)
+  row_error = entry * scale - truth.at_row
+  next_error = (entry + difference) * scale - truth.at_next_row
+  rounding = added * step - difference * past
+  sag = truth.at_row * (step - past) + truth.at_next_row * past - truth.between * step
+  error = (entry + added) * scale - truth.between
+  prove error * step == row_error * (step - past) + next_error * past + rounding * scale + sag
+  scaled_bound(2 * row_error, scale, step - past)
+  scaled_bound(2 * next_error, scale, past)
+  scaled_bound(2 * rounding, step, scale)
+  prove (100 * error * step).abs() <= (100 + bend) * scale * step
+  unscaled_bound(100 * error, (100 + bend) * scale, step)
+}
+
+proof fn scaled_bound(value: Int, bound: Int, factor: Int) {
+  require value.abs() <= bound, factor >= 0
+  claim -bound * factor <= value * factor <= bound * factor
+}
+
+proof fn unscaled_bound(value: Int, bound: Int, factor: Int) {
+  require (value * factor).abs() <= bound * factor, factor > 0
+  claim value.abs() <= bound
+}
+
+expect correction(382, 37, 100) == 141
+expect correction(5, 1, 2) == 3
+expect correction(382, 0, 100) == 0
+expect correction(382, 100, 100) == 382
