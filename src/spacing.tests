@@ -1,0 +1,45 @@
+import ./curve { max_places }
+
+test "five-place logarithms" {
+  // The bend is 10^5 step^2 / (8 x^2 ln 10) units, at each section's first x.
+  tenth = one / 10
+  expect sections(:log, 5) == [
+    Section { from: 10 * tenth, to: 11 * tenth, step: one / 200, bend: 14 },
+    Section { from: 11 * tenth, to: 21 * tenth, step: one / 100, bend: 45 },
+    Section { from: 21 * tenth, to: 53 * tenth, step: one / 50, bend: 50 },
+    Section { from: 53 * tenth, to: 100 * tenth, step: one / 20, bend: 49 },
+  ]
+}
+
+test "a sine's rows narrow toward 90 degrees, where it bends most" {
+  expect sections(:sin, 4) == [Section { from: 0, to: 90 * one, step: one, bend: 39 }]
+  expect sections(:sin, 5).map(section => (section.to / one, section.step))
+    == [(7, one), (31, one / 2), (90, one / 5)]
+}
+
+test "in every table, the sections cover the range once" {
+  curve = each(Curve.all)
+  var reached = curve.first
+  for section in sections(curve, each(1..=max_places)) {
+    expect section.from == reached
+    expect section.from % section.step == 0
+    reached = section.to
+  }
+
+  expect reached == curve.last
+}
+
+// Measures how far the curve is above the chord, halfway between two rows.
+fn measured_bend(curve: Curve, places: Places, x: Argument, step: Step) -> Int {
+  ends = curve.value(x).plus(curve.value(x + step))
+  gap = curve.value(x + step / 2).minus(ends.over(2))
+  gap.in_units(places + 2).ceiling().to_integer().to_int() else panic("it's small")
+}
+
+test "in every table, the real bend at each section's ends is within the stated one" {
+  (curve, places) = (each(Curve.all), each(1..=max_places))
+  for section in sections(curve, places) {
+    expect measured_bend(curve, places, section.from, section.step) <= section.bend
+    expect measured_bend(curve, places, section.to - section.step, section.step) <= section.bend
+  }
+}
