@@ -1,0 +1,125 @@
+// Sets a section's rows in columns: an argument, an entry, and the difference to the next entry.
+import ./curve { Argument, Curve, Places, Step, argument_places, one }
+import ./digits { put_decimal, put_last_digits, with_point }
+import ./layout { ColumnCount, Panel, group_rows, page_width }
+import ./spacing { Section }
+
+const divider = " | "
+
+pub type RowFormat {
+  curve: Curve,
+  places: Places,
+  section: Section,
+  pub readonly step_places: Size,
+  argument_unit: Int,  // an argument's last printed place
+  own_digits: Size,    // how many of an entry's digits are always printed
+  shared_unit: Int,    // the last place of the other digits, which rows share
+
+  // Where each field ends, from the start of its column.
+  argument_end: Size,
+  entry_end: Size,
+  width: Size,
+  pub readonly columns: ColumnCount,
+}
+
+pub fn RowFormat.new(curve: Curve, places: Places, section: Section) -> RowFormat {
+  step_places = places_of(section.step)
+  argument_width = argument_text(last_row(curve, section), step_places).size
+  entry_width = max(places + 2, "{curve.name} x".size)
+
+  // Two roundings add less than 1 to a difference, so it's no more than its bound's ceiling.
+  slope = curve.derivative_bound(1, section.step, section.from, section.to)
+  difference_width = slope.in_units(places).ceiling().decimal().size
+
+  // With one digit more than a difference has, the shared ones change at most once in a group.
+  own_digits = min(difference_width + 1, places)
+
+  // Fields get a second space between them if that doesn't cost a column.
+  fields_width = argument_width + entry_width + difference_width
+  columns = columns_within_page(fields_width + 2)
+  gap = if columns_within_page(fields_width + 4) == columns { 2 } else { 1 }
+  RowFormat {
+    curve,
+    places,
+    section,
+    step_places,
+    argument_unit: Int(10).pow(argument_places - step_places),
+    own_digits,
+    shared_unit: Int(10).pow(own_digits),
+    argument_end: argument_width,
+    entry_end: argument_width + gap + entry_width,
+    width: fields_width + 2 * gap,
+    columns,
+  }
+}
+
+fn columns_within_page(width: Int) -> Int { (page_width + divider.size) / (width + divider.size) }
+
+// Only the last section has a row at its own end, which closes the table.
+fn last_row(curve: Curve, section: Section) -> Argument {
+  if section.to == curve.last { section.to } else { section.to - section.step }
+}
+
+pub fn RowFormat.row_count(self) -> Int {
+  (last_row(@curve, @section) - @section.from) / @section.step + 1
+}
+
+// The fewest places that show x exactly.
+pub fn places_of(x: Argument) -> Size {
+  var places = 0
+  while x % Int(10).pow(argument_places - places) != 0 { places += 1 }
+  places
+}
+
+pub fn argument_text(x: Argument, places: Size) -> Text {
+  require places_of(x) <= places
+
+  with_point("{x / Int(10).pow(argument_places - places)}", places)
+}
+
+// Adds the columns' titles and the rule below them.
+pub fn RowFormat.write_titles(self, edit out: List<u8>, panel: Panel) {
+  title = "x".pad_start(@argument_end)
+    + "{@curve.name} x".pad_start(@entry_end - @argument_end)
+    + "d".pad_start(@width - @entry_end)
+  columns = panel.rows.ceil_div(panel.height)
+  titles = List.filled(columns, title).join(divider)
+  rule = List.filled(columns, "-".repeat(@width)).join("-+-")
+  out.extend("{titles}\n{rule}\n")
+}
+
+// `entries` has one for each of the panel's rows, and then the next row's, unless the table ends.
+pub fn RowFormat.write_rows(self, edit out: List<u8>, panel: Panel, entries: [Int]) {
+  require panel.rows <= entries.size <= panel.rows + 1
+
+  first_argument = (@section.from + panel.first_row * @section.step) / @argument_unit
+  argument_step = @section.step / @argument_unit
+  for line in 0..panel.height {
+    starts_group = line % group_rows == 0
+    if starts_group and line > 0 { out.push('\n') }
+    for row in line..panel.rows by panel.height {
+      if row > line { out.extend(divider) }
+      start = out.size
+      out.grow_by(@width, ' ')
+      edit cell = out[start..]
+      put_decimal(
+        edit cell[..@argument_end],
+        u64(first_argument + row * argument_step),
+        @step_places,
+      )
+
+      entry = entries[row]
+      if starts_group or entry / @shared_unit != entries[row - 1] / @shared_unit {
+        put_decimal(edit cell[@argument_end + 1..@entry_end], u64(entry), @places)
+      } else {
+        _ = put_last_digits(edit cell[@entry_end - @own_digits..@entry_end], u64(entry))
+      }
+
+      if entries.get(row + 1) is some(next) {
+        put_decimal(edit cell[@entry_end + 1..], u64(next - entry), 0)
+      }
+    }
+
+    out.push('\n')
+  }
+}
