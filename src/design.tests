@@ -1,0 +1,23 @@
+import ./curve { max_places }
+
+test "every table fits a limit of its own length, and no less" {
+  (curve, places) = (each(Curve.all), each(1..=max_places))
+  pages = Design(curve, places).pages
+  expect within_limit(curve, places, pages).pages == pages
+  expect within_limit(curve, places, pages - 1) fails TooLong { .. }
+}
+
+test "a refusal names the most places that do fit" {
+  _ = within_limit(:log, 9, 10) catch refusal {
+    expect refusal.pages_needed == Design(:log, 9).pages
+    expect refusal.fallback?.places == 6
+    expect Design(:log, 6).pages <= 10 < Design(:log, 7).pages
+    return
+  }
+
+  expect false
+}
+
+test "three places fit on one page, with their instructions" {
+  expect Design(each(Curve.all), 3).pages == 1
+}
