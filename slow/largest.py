@@ -1,0 +1,15 @@
+#!/usr/bin/env python3
+"""Runs the longest tables to their ends, and checks pages all the way through.
+
+It takes several minutes. Set PROGRAM to the built program.
+"""
+import pathlib
+import sys
+
+sys.path.insert(0, str(pathlib.Path(__file__).resolve().parent.parent / "test"))
+from reader import check_sample
+
+for function in ["log", "sin"]:
+    for places in range(15, 19):
+        check_sample(function, places, interval=50)
+        print(f"{function} to {places} places passed", flush=True)

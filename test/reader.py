@@ -1,0 +1,124 @@
+"""Checks printed pages as a reader sees them, against Python's decimal arithmetic."""
+import os
+import re
+import subprocess
+from decimal import ROUND_HALF_UP, Decimal, getcontext
+
+getcontext().prec = 50
+PI = Decimal("3.14159265358979323846264338327950288419716939937510")
+RANGES = {"log": (1, 10), "sin": (0, 90)}
+HEADING = re.compile(r"\d+: x from (\S+) to (\S+) in steps of (\S+)\. Error at most (\S+) units\.")
+EXAMPLE = re.compile(
+    r"Example: (\S+) is (\S+) of a step past the row for (\S+)\.\n"
+    r".* (\S+)\n +(\S+) \* (\d+) = (\S+), rounded +\+(\d+)\n.* (\S+)\n.* (\S+)\n"
+)
+
+
+def true_value(function, x):
+    if function == "log":
+        return x.log10()
+    angle = x * PI / 180
+    total, term = Decimal(0), angle
+    for n in range(1, 50, 2):
+        total += term
+        term *= -angle * angle / ((n + 1) * (n + 2))
+    return total
+
+
+def rounded(value, unit=Decimal(1)):
+    return value.quantize(unit, ROUND_HALF_UP)
+
+
+def read_rows(panel):
+    """Yields (x, entry, difference), down one column and then the next."""
+    rule, *lines = panel[panel.index("\n---") + 1:].splitlines()
+    lines = [line.split("|") for line in lines if line]
+    for column in range(rule.count("+") + 1):
+        full = None
+        for cells in lines:
+            if column < len(cells):
+                x, digits, *difference = cells[column].split()
+                full = digits if "." in digits else full
+                entry = full[:-len(digits)] + digits
+                yield Decimal(x), Decimal(entry), int(difference[0]) if difference else None
+
+
+def check_example(function, unit, step, rows, example):
+    x, fraction, row_x, entry, factor, difference, product, added, answer, truth = example
+    assert (row_x, entry, difference) in rows
+    assert x == row_x + fraction * step and factor == fraction
+    assert product == fraction * difference and added == rounded(product)
+    assert answer == entry + added * unit
+    assert truth == rounded(true_value(function, x), unit / 100)
+
+
+def check_page(function, places, page):
+    """Checks everything on a page. Returns its first row's x, and the x that should come next."""
+    lines = page.splitlines()
+    assert len(lines) <= 60 and max(map(len, lines)) <= 80, page
+    unit = Decimal(10) ** -places
+    first = expected = None
+    for panel in page.split("\nSection ")[1:]:
+        start, end, step, error = map(Decimal, HEADING.match(panel).groups())
+        assert error <= Decimal("1.5")
+        rows = list(read_rows(panel))
+        if first is None:
+            first = expected = rows[0][0]
+        if rows[0][0] == start:
+            check_example(function, unit, step, rows, map(Decimal, EXAMPLE.search(panel).groups()))
+        for x, entry, difference in rows:
+            assert x == expected and start <= x <= end, x
+            assert entry == rounded(true_value(function, x), unit), x
+            if difference is None:
+                assert x == RANGES[function][1]
+                return first, None
+            expected = x + step
+            assert entry + difference * unit == rounded(true_value(function, expected), unit), x
+
+            # A reader does worst near the middle, where the product is halfway between two units.
+            product = difference // 2 + Decimal("0.5")
+            between = true_value(function, x + step * (product / difference if difference else product))
+            for added in {difference // 2, min(difference // 2 + 1, difference)}:
+                assert abs(entry + added * unit - between) <= error * unit, x
+    return first, expected
+
+
+def start(function, places):
+    command = [os.environ["PROGRAM"], function, "--places", str(places), "--pages", "99999999"]
+    return subprocess.Popen(command, stdout=subprocess.PIPE)
+
+
+def check_whole_table(function, places):
+    with start(function, places) as process:
+        pages = process.stdout.read().decode().split("\f")
+    assert process.returncode == 0
+    expected = RANGES[function][0]
+    for number, page in enumerate(pages, 1):
+        assert f"page {number} of {len(pages)}\n" in page
+        first, following = check_page(function, places, page)
+        assert first == expected
+        expected = following
+    assert expected is None
+
+
+def check_sample(function, places, interval, chunks=None):
+    """Checks the first and last pages, each section's opening, and a page in every `interval` chunks.
+
+    Stops early after that many `chunks` of 1 MB, if it's given.
+    """
+    with start(function, places) as process:
+        rest, pages, count = b"", 1, 0
+        while count != chunks and (chunk := process.stdout.read(1 << 20)):
+            pages += chunk.count(b"\f")
+            text, _, rest = (rest + chunk).rpartition(b"\f")
+            marks = [found.start() for found in re.finditer(b"Example", text)]
+            if text and count % interval == 0:
+                marks.append(len(text) - 1)
+            for mark in marks:
+                page = text[text.rfind(b"\f", 0, mark) + 1:].partition(b"\f")[0]
+                check_page(function, places, page.decode())
+            count += 1
+    if count != chunks:
+        assert process.returncode == 0
+        assert f"page {pages} of {pages}\n" in rest.decode()
+        assert check_page(function, places, rest.decode())[1] is None
