@@ -20,3 +20,11 @@
 5. What's on the page reads back as what was computed: shared digits give the right entry, and each
    difference leads to the next entry.
 6. If I follow a worked example with the printed rows, I get its answer.
+
+## Other rules
+- Steps are 1, 2 or 5 times a power of ten, and at most 0.1 or one degree. They change only at
+  tenths or whole degrees.
+- The instructions count toward the page limit. Spare pages aren't used to make a table finer.
+- The row at which two sections meet is printed once, in the later one.
+- An entry is printed in full at the top of each group of ten rows, and where its shared digits change.
+- A worked example rounds halves up. The stated error holds whichever way a reader rounds them.
