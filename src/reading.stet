@@ -47,7 +47,6 @@ pub proof fn reading_is_within_stated_error(
   claim 100 * ((entry + correction(difference, past, step)) * truth.scale - truth.between).abs()
     <= stated_error(bend) * truth.scale
 
-  // The answer's error is a weighted mean of the entries' errors, plus the rounding and the bend.
   scale = truth.scale
   added = correction(difference, past, step)
   row_error = entry * scale - truth.at_row
@@ -55,22 +54,17 @@ pub proof fn reading_is_within_stated_error(
   rounding = added * step - difference * past
   sag = truth.at_row * (step - past) + truth.at_next_row * past - truth.between * step
   error = (entry + added) * scale - truth.between
+
+  // The answer's error is a weighted mean of the entries' errors, plus the rounding and the bend.
   prove error * step == row_error * (step - past) + next_error * past + rounding * scale + sag
   scaled_bound(2 * row_error, scale, step - past)
   scaled_bound(2 * next_error, scale, past)
   scaled_bound(2 * rounding, step, scale)
-  prove (100 * error * step).abs() <= (100 + bend) * scale * step
-  unscaled_bound(100 * error, (100 + bend) * scale, step)
 }
 
 proof fn scaled_bound(value: Int, bound: Int, factor: Int) {
   require value.abs() <= bound, factor >= 0
   claim -bound * factor <= value * factor <= bound * factor
-}
-
-proof fn unscaled_bound(value: Int, bound: Int, factor: Int) {
-  require (value * factor).abs() <= bound * factor, factor > 0
-  claim value.abs() <= bound
 }
 
 expect correction(382, 37, 100) == 141
