@@ -29,26 +29,28 @@ pub fn correction(difference: Int, past: Int, step: Step) -> Int {
 pub spec data Truth { scale: Int, at_row: Int, at_next_row: Int, between: Int }
 
 // If both entries are correctly rounded, and the curve stays within `bend` of the straight line,
-// then a reader's answer is within the stated error.
+// then a reader's answer is within the stated error. `added` is their rounded product, and a half
+// may have gone either way.
 pub proof fn reading_is_within_stated_error(
   truth: Truth,
   entry: Int,
   difference: Int,
   past: Int,
   step: Step,
+  added: Int,
   bend: Bend,
 ) {
-  require truth.scale > 0, 0 <= difference <= Int.max_value(), 0 <= past <= step
+  require truth.scale > 0, 0 <= past <= step
+  require 2 * (added * step - difference * past).abs() <= step
   require 2 * (entry * truth.scale - truth.at_row).abs() <= truth.scale
   require 2 * ((entry + difference) * truth.scale - truth.at_next_row).abs() <= truth.scale
   require 100
       * (truth.at_row * (step - past) + truth.at_next_row * past - truth.between * step).abs()
     <= bend * truth.scale * step
-  claim 100 * ((entry + correction(difference, past, step)) * truth.scale - truth.between).abs()
+  claim 100 * ((entry + added) * truth.scale - truth.between).abs()
     <= stated_error(bend) * truth.scale
 
   scale = truth.scale
-  added = correction(difference, past, step)
   row_error = entry * scale - truth.at_row
   next_error = (entry + difference) * scale - truth.at_next_row
   rounding = added * step - difference * past
