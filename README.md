@@ -35,7 +35,7 @@ The exit code is 1 for that, 2 for a wrong command line, and 3 if the output cou
 | Pages of log | 1 | 2 | 4 | 10 | 27 | 80 | 1,172 | 117,002 | 23,400,002 |
 | Pages of sin | 1 | 1 | 3 | 7 | 25 | 55 | 797 | 79,601 | 15,920,001 |
 
-It writes about 100,000 pages a second, in a few megabytes of memory at any length.
+It writes about 100,000 pages a second, and holds only one page in memory.
 
 ## How it works
 - **Spacing** (src/spacing.stet). Each section has the widest round step at which the curve stays

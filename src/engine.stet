@@ -2,7 +2,6 @@
 // with seven additions. Before its error could reach the tolerance, it starts again from the
 // series.
 import big { Nat }
-import hint
 import ./curve { Argument, Curve, Places, Step }
 import ./interval { Interval, natural }
 import ./wide { Wide, fraction_bits, tolerance_bits }
@@ -57,7 +56,6 @@ inline fn advance(edit registers: Registers) {
 }
 
 fn Engine.restart(edit self) {
-  hint.no_inline()
   for k in 0..register_count { @registers[k] = seed(@curve, @places, @next + k * @step) }
   for order in 1..register_count {
     for k in reverse order..register_count {
@@ -79,7 +77,6 @@ fn seed(curve: Curve, places: Places, x: Argument) -> Wide {
 
 // About one entry in 32,768 is too close to halfway for the registers to settle.
 fn Engine.entry_from_series(self) -> Int {
-  hint.no_inline()
   @curve.rounded(@next, @places).to_integer().to_int() else panic("18 places fit in an Int")
 }
 
