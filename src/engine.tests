@@ -1,5 +1,6 @@
 import big { Integer }
-import ./curve { one }
+import ./curve { max_places, one }
+import ./spacing { sections }
 
 // This is the plain version, which sums a series for every entry.
 fn plain_entries(
@@ -83,4 +84,45 @@ test "the drift bound is what the errors add up to when they all have one sign" 
     expect drift_bound(natural(1000), steps) == natural(errors[0])
     for k in 0..8 { errors[k] += errors[k + 1] }
   }
+}
+
+// The expected digits come from Python's decimal arithmetic.
+test "log 1.210882 is just below halfway at 12 places, and is rounded down" {
+  var engine = Engine(:log, 12, one / 1_000_000, 1_210_880_000_000, 2 * one), entries = [0, 0, 0]
+  engine.fill(edit entries[..2])
+  expect engine.registers[0].nearest() is none
+  engine.fill(edit entries[2..])
+  expect entries[2] == 83_101_823_369
+}
+
+// Works through the run that starts at this row, as the printer would. Wherever the registers are
+// within four tolerances of halfway, and in the run's last row, it compares the entry with the
+// series. Returns how many entries the registers couldn't settle.
+fn check_close_entries(take engine: Engine, first_row: Int) -> Int {
+  engine.next += first_row * engine.step
+  count = min(engine.run_length, (engine.last - engine.next) / engine.step + 1)
+  var entry = [0], unsettled = 0
+  for row in 0..count {
+    (x, value) = (engine.next, engine.registers[0])
+    engine.fill(edit entry)
+    if (i128(value.high) - (1 << 63)).abs() <= 1 << 50 or row == count - 1 {
+      expect entry == plain_entries(engine.curve, engine.places, engine.step, x, 1)
+      if value.nearest() is none { unsettled += 1 }
+    }
+  }
+
+  unsettled
+}
+
+test "entries close to halfway are right in the last full run of each section of a long table" {
+  set_time_limit(120s)
+  (curve, places) = (each(Curve.all), each(13..=max_places))
+  var unsettled = 0
+  for section in sections(curve, places) {
+    engine = Engine(curve, places, section.step, section.from, section.to)
+    full_runs = (section.to - section.from) / section.step / engine.run_length
+    unsettled += check_close_entries(engine, max(full_runs - 1, 0) * engine.run_length)
+  }
+
+  expect unsettled > 0
 }

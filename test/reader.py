@@ -88,10 +88,15 @@ def start(function, places):
     return subprocess.Popen(command, stdout=subprocess.PIPE)
 
 
-def check_whole_table(function, places):
+def read_pages(function, places):
     with start(function, places) as process:
         pages = process.stdout.read().decode().split("\f")
     assert process.returncode == 0
+    return pages
+
+
+def check_whole_table(function, places):
+    pages = read_pages(function, places)
     expected = RANGES[function][0]
     for number, page in enumerate(pages, 1):
         assert f"page {number} of {len(pages)}\n" in page
