@@ -4,7 +4,7 @@ data Fraction { top: Small, bottom: Small }
 // So few bits make nearly every operation round.
 fn Fraction.interval(self) -> Interval { Interval.ratio(@top, @bottom, 12) }
 
-fn Interval.holds(self, top: Int, bottom: Int) -> Bool {
+fn Interval.contains(self, top: Int, bottom: Int) -> Bool {
   scaled = natural(top).shl(@bits)
   @low.mul(natural(bottom)).compare(scaled) <= 0 and @high.mul(natural(bottom)).compare(scaled) >= 0
 }
@@ -12,16 +12,16 @@ fn Interval.holds(self, top: Int, bottom: Int) -> Bool {
 test "each operation holds the exact result" (a: Fraction, b: Fraction) {
   (x, y) = (a.interval(), b.interval())
   (left, right, common) = (a.top * b.bottom, b.top * a.bottom, a.bottom * b.bottom)
-  expect x.holds(a.top, a.bottom)
-  expect x.plus(y).holds(left + right, common)
-  if left >= right { expect x.minus(y).holds(left - right, common) }
-  expect x.product(y).holds(a.top * b.top, common)
-  expect x.quotient(y).holds(left, right)
-  expect x.times(b.top).holds(a.top * b.top, a.bottom)
-  expect x.over(b.top).holds(a.top, a.bottom * b.top)
-  expect x.in_units(3).holds(a.top * 1000, a.bottom)
-  expect x.with_fewer_bits(3).holds(a.top, a.bottom)
-  expect x.or_less().holds(0, 1) and x.or_less().holds(a.top, a.bottom)
+  expect x.contains(a.top, a.bottom)
+  expect x.plus(y).contains(left + right, common)
+  if left >= right { expect x.minus(y).contains(left - right, common) }
+  expect x.product(y).contains(a.top * b.top, common)
+  expect x.quotient(y).contains(left, right)
+  expect x.times(b.top).contains(a.top * b.top, a.bottom)
+  expect x.over(b.top).contains(a.top, a.bottom * b.top)
+  expect x.in_units(3).contains(a.top * 1000, a.bottom)
+  expect x.with_fewer_bits(3).contains(a.top, a.bottom)
+  expect x.or_less().contains(0, 1) and x.or_less().contains(a.top, a.bottom)
   expect x.ceiling() == natural(a.top.ceil_div(a.bottom))
 }
 
