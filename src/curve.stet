@@ -1,6 +1,8 @@
 // The functions that a table can list, their values, and bounds on their derivatives.
 import big { Nat }
+import ./exact
 import ./interval { Interval }
+import ./ratio { Ratio }
 import ./series { Series }
 
 // An entry is kept in units of its last place, in one Int.
@@ -20,12 +22,34 @@ pub table Curve | first: Argument | last: Argument | widest_step: Step {
   sin           | 0               | 90 * one       | one
 }
 
+pub spec fn Curve.true_value(self, x: Int) -> Ratio {
+  opaque
+
+  match self {
+    :log => exact.log(x, one, 0)
+    :sin => exact.sine(x, one)
+  }
+}
+
+// `entry` is in units of the last place.
+pub spec fn Curve.rounds_to(self, x: Int, places: Int, entry: Int) -> Bool {
+  opaque
+
+  @true_value(x).in_units(places).rounds_to(entry)
+}
+
 const standard_series = Series.new(256)
 
 // Returns a narrow interval that holds the value at x.
-pub fn Curve.value(self, x: Argument) -> Interval { @value_by(standard_series, x) }
+pub fn Curve.value(self, x: Argument) -> Interval {
+  claim result.holds(@true_value(x))
+
+  @value_by(standard_series, x)
+}
 
 fn Curve.value_by(self, series: Series, x: Argument) -> Interval {
+  claim result.holds(@true_value(x))
+
   match self {
     :log => series.log(x, one)
     :sin => series.sine(x, one)
@@ -34,6 +58,8 @@ fn Curve.value_by(self, series: Series, x: Argument) -> Interval {
 
 // Returns the value at x, correctly rounded, in units of the last place.
 pub fn Curve.rounded(self, x: Argument, places: Size) -> Nat {
+  claim @rounds_to(x, places, result.value())
+
   @rounded_from(standard_series, x, places)
 }
 
@@ -41,6 +67,7 @@ pub fn Curve.rounded(self, x: Argument, places: Size) -> Nat {
 // enough bits always settle the rounding.
 fn Curve.rounded_from(self, series: Series, x: Argument, places: Size) -> Nat {
   require places >= 1
+  claim @rounds_to(x, places, result.value())
 
   if @value_by(series, x).in_units(places).nearest() is some(rounded) { return rounded }
   @rounded_from(Series.new(2 * series.bits), x, places)

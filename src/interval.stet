@@ -14,6 +14,7 @@ pub data Interval { low: Nat, high: Nat, bits: Size }
 pub spec fn Interval.scale(self) -> Int { power(2, @bits) }
 
 pub spec fn Interval.holds(self, a: Ratio) -> Bool {
+  opaque
   a.at_least(@low.value(), @scale()) and a.at_most(@high.value(), @scale())
 }
 
