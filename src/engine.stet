@@ -1,10 +1,12 @@
 // A difference engine. It takes eight values from the series, and then makes each further entry
 // with seven additions. Before its error could reach the tolerance, it starts again from the
 // series.
-import big { Nat }
+import big { Nat, power }
 import ./curve { Argument, Curve, Places, Step }
 import ./interval { Interval, natural }
 import ./wide { Wide, fraction_bits, tolerance_bits }
+
+part proofs/engine
 
 const register_count = 8
 
@@ -96,8 +98,20 @@ fn neglected_difference(
 // wrong by up to 2^k seed errors, and is added into the value C(steps, k) times. The additions are
 // exact, so the only other error is the neglected difference, which would be the next register.
 fn drift_bound(neglected: Nat, steps: Size) -> Nat {
+  claim result.value() == drift(neglected, 0, steps)
+
+  proof drift_is_its_parts(neglected, 0, steps)
+  proof if steps < register_count {
+    far_registers_add_nothing(neglected, 0, steps, register_count + 1)
+  }
+
   var bound = Nat.zero(), uses = natural(1)
   for k in 0..register_count {
+    invariant k <= steps and uses.value() == choose(steps, k)
+    invariant bound.value() == drift_from(neglected, 0, steps, k)
+
+    proof next_in_row(steps, k)
+    proof big.power_of_two_is_shift(k)
     bound = bound.add(uses.mul(natural(seed_error << k)))
     if k == steps { return bound }
     next_uses = uses.mul(natural(steps - k)).div_rem(natural(k + 1)) else panic("k + 1 is positive")
@@ -110,10 +124,14 @@ fn drift_bound(neglected: Nat, steps: Size) -> Nat {
 // Returns the most entries, up to the number wanted, that one start keeps within the tolerance.
 fn longest_run(neglected: Nat, wanted: Size) -> Size {
   require wanted >= 1
+  claim result >= 1 and drift(neglected, 0, result - 1) <= wide.tolerance()
 
   tolerance = natural(1).shl(tolerance_bits)
+  proof wide.sizes_are_powers_of_two()
   var safe = 1, too_long = wanted + 1
   while safe + 1 < too_long {
+    invariant safe >= 1 and drift(neglected, 0, safe - 1) <= wide.tolerance()
+
     length = (safe + too_long) / 2
     if drift_bound(neglected, length - 1).compare(tolerance) <= 0 {
       safe = length

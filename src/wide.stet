@@ -1,5 +1,5 @@
 // Fixed-point numbers of three words, for the difference engine.
-import big { Nat }
+import big { Nat, power }
 
 pub const fraction_bits = 128
 
@@ -42,6 +42,15 @@ const half: u64 = 1 << 63
 const margin: u64 = 1 << (tolerance_bits - 64)
 
 pub spec fn tolerance() -> Int { (1 << (tolerance_bits - 64)) * word() }
+
+pub proof fn sizes_are_powers_of_two() {
+  claim power(2, tolerance_bits) == tolerance() and power(2, fraction_bits) == word() * word()
+
+  big.power_of_two_is_shift(64)
+  big.power_of_two_is_shift(tolerance_bits - 64)
+  big.exponents_add(2, 64, 64)
+  big.exponents_add(2, tolerance_bits - 64, 64)
+}
 
 // Returns the whole number that's nearest to every value within the tolerance of this one, or none
 // if it's too close to halfway to tell.
