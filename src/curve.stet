@@ -2,7 +2,7 @@
 import big { Nat }
 import ./exact
 import ./interval { Interval }
-import ./ratio { Ratio }
+import ./ratio { Ratio, fraction }
 import ./series { Series }
 
 // An entry is kept in units of its last place, in one Int.
@@ -73,6 +73,33 @@ fn Curve.rounded_from(self, series: Series, x: Argument, places: Size) -> Nat {
   @rounded_from(Series.new(2 * series.bits), x, places)
 }
 
+// step^order times the greatest size that the derivative of that order can have from `from` to
+// `to`.
+pub spec fn Curve.largest_derivative(self, order: Int, step: Int, from: Int, to: Int) -> Ratio {
+  opaque
+
+  factors = @derivative_factors(order, step, from)
+  match self {
+    :log => factors.quotient(exact.ln_10())
+    :sin => if order % 2 == 0 and to < 90 * one {
+      factors.product(@true_value(to))
+    } else {
+      factors
+    }
+  }
+}
+
+// (order - 1)! (step / from)^order for a logarithm, and the step in radians to that power for a
+// sine.
+spec fn Curve.derivative_factors(self, order: Int, step: Int, from: Int) -> Ratio {
+  if order <= 0 { return fraction(1, 1) }
+  earlier = @derivative_factors(order - 1, step, from)
+  match self {
+    :log => earlier.times(max(order - 1, 1)).times(step).over(from)
+    :sin => earlier.product(exact.degree()).times(step).over(one)
+  }
+}
+
 // The result's upper end is at least step^order times the size of that derivative, anywhere from
 // `from` to `to`. By the mean value theorem, that also bounds the differences of that order.
 pub fn Curve.derivative_bound(
@@ -83,18 +110,26 @@ pub fn Curve.derivative_bound(
   to: Argument,
 ) -> Interval {
   require order >= 1, @first <= from <= to
+  claim result.holds(@largest_derivative(order, step, from, to))
 
   var bound = Interval.ratio(1, 1, standard_series.bits)
   match self {
     // The size is (order - 1)! / (x^order ln 10), which falls as x grows.
     :log => {
-      for k in 0..order { bound = bound.times(max(k, 1)).times(step).over(from) }
+      for k in 0..order {
+        invariant bound.holds(@derivative_factors(k, step, from))
+
+        bound = bound.times(max(k, 1)).times(step).over(from)
+      }
+
       bound.quotient(standard_series.ln_10)
     }
 
     // Each derivative brings a factor of one degree. An even one is a sine, which rises up to 90.
     :sin => {
-      for _ in 0..order {
+      for k in 0..order {
+        invariant bound.holds(@derivative_factors(k, step, from))
+
         bound = bound.product(standard_series.degree).times(step).over(one)
       }
 

@@ -1,4 +1,5 @@
 import ./interval { natural }
+import ./spacing { sections }
 
 test "matches the printed tables of old" {
   expect Curve.log.rounded(2 * one, 7) == natural(3010300)
@@ -37,4 +38,25 @@ test "the bounds are no looser than they need to be" {
   expect Curve.log.derivative_bound(8, one, one, 3 * one).ceiling() == natural(2189)
   expect Curve.sin.derivative_bound(2, one, 0, 30 * one).in_units(9).ceiling() == natural(152309)
   expect Curve.sin.derivative_bound(1, one, 0, 30 * one).in_units(6).ceiling() == natural(17454)
+}
+
+// An eighth difference at the finest steps is too small for the standard series to measure.
+const fine_series = Series.new(512)
+
+test "in every table, the eighth differences at each section's ends are within their bound" {
+  (curve, places) = (each(Curve.all), each(1..=max_places))
+  for section in sections(curve, places) {
+    last_x = section.to - 8 * section.step
+    if last_x < section.from { continue }
+    bound = curve.derivative_bound(8, section.step, section.from, section.to)
+    for x in [section.from, last_x] {
+      var column =
+        List.filled_by(9, k => curve.value_by(fine_series, x + k * section.step).low.to_integer())
+      for _ in 0..8 {
+        column = List.filled_by(column.size - 1, k => column[k + 1].sub(column[k]))
+      }
+
+      expect column[0].magnitude.compare(bound.high.shl(fine_series.bits - bound.bits)) <= 0
+    }
+  }
 }

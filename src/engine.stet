@@ -2,8 +2,10 @@
 // with seven additions. Before its error could reach the tolerance, it starts again from the
 // series.
 import big { Nat, power }
+import ./calculus { Column, Spot, mean_value_theorem, signed }
 import ./curve { Argument, Curve, Places, Step }
 import ./interval { Interval, natural }
+import ./ratio { Ratio, looser_bound }
 import ./wide { Wide, fraction_bits, tolerance_bits }
 
 part proofs/engine
@@ -17,15 +19,29 @@ type Registers = [Wide; register_count]
 const seed_error = 2
 
 pub type Engine {
-  curve: Curve,
-  places: Places,
-  step: Step,
+  pub readonly curve: Curve,
+  pub readonly places: Places,
+  pub readonly step: Step,
   run_length: Size,  // how many entries one start is good for
-  next: Argument,
+  pub readonly next: Argument,
   left_in_run: Size = 0,
   registers: Registers = [Wide {}; register_count],
   last: Argument,
+  course: ProofOnly<Course>,
 }
+  claim @course.column == Column { curve: @curve, places: @places, step: @step }
+  claim @course.last == @last
+  // A run ends before the drift can pass the tolerance.
+  claim @run_length >= 1 and @left_in_run <= @run_length
+  claim drift(@course.neglected, 0, @run_length - 1) <= wide.tolerance()
+  // During a run, each register is within its drift of the true difference.
+  claim if is_smooth(@curve) { @course.is_smooth_from(@next) }
+  claim if is_smooth(@curve) and @left_in_run > 0 {
+    @course.is_tracked(@registers, @next, @run_length - @left_in_run)
+  }
+
+// The one fact of calculus that the entries rest on.
+pub spec fn is_smooth(curve: Curve) -> Bool { mean_value_theorem(curve, register_count) }
 
 // The engine gives the entries at from, from + step and so on, as far as `to`.
 pub fn Engine.new(
@@ -35,50 +51,122 @@ pub fn Engine.new(
   from: Argument,
   to: Argument,
 ) -> Engine {
+  claim result.curve == curve and result.places == places
+  claim result.step == step and result.next == from
+
   neglected = neglected_difference(curve, places, step, from, to)
   run_length = longest_run(neglected, (to - from) / step + 1)
-  Engine { curve, places, step, run_length, next: from, last: to }
+  spec course = Course { column: Column { curve, places, step }, last: to, neglected }
+  proof bound_makes_it_smooth(course, places, from, to)
+  Engine { curve, places, step, run_length, next: from, last: to, course: proof_only(course) }
 }
 
 // Writes the next entries, correctly rounded, in units of the last place.
 pub fn Engine.fill(edit self, edit entries: [Int]) {
   require @next + (entries.size - 1) * @step <= @last
+  claim @curve == old @curve and @places == old @places and @step == old @step
+  claim @next == old @next + entries.size * @step
+  claim if is_smooth(@curve) {
+    every row, entry in entries { @curve.rounds_to(old @next + row * @step, @places, entry) }
+  }
 
-  for edit entry in entries {
-    if @left_in_run == 0 { @restart() }
-    entry = @registers[0].nearest() else @entry_from_series()
-    advance(edit @registers)
-    @left_in_run -= 1
-    @next += @step
+  for row in 0..entries.size {
+    invariant @curve == old @curve and @places == old @places and @step == old @step
+    invariant @last == old @last and @next == old @next + row * @step
+    invariant if is_smooth(@curve) {
+      every k in 0..row { @curve.rounds_to(old @next + k * @step, @places, entries[k]) }
+    }
+
+    entries[row] = @next_entry()
   }
 }
 
+inline fn Engine.next_entry(edit self) -> Int {
+  proved require @next <= @last
+  claim if is_smooth(@curve) { @curve.rounds_to(old @next, @places, result) }
+
+  if @left_in_run == 0 { @restart() }
+  spec steps = @run_length - @left_in_run
+  spec before = @registers
+  nearest = @registers[0].nearest()
+  entry = nearest else @entry_from_series()
+  advance(edit @registers)
+  proof if is_smooth(@curve) {
+    drift_only_grows(@course.neglected, steps, @run_length - 1)
+    if nearest is not none { nearest_is_right(@course, before, @next, steps, entry) }
+    step_keeps_track(@course, before, @registers, @next, steps)
+  }
+
+  @left_in_run -= 1
+  @next += @step
+  entry
+}
+
 inline fn advance(edit registers: Registers) {
+  claim is_advanced(old registers, registers)
+
   for k in 0..register_count - 1 { registers[k] = registers[k].plus(registers[k + 1]) }
 }
 
 fn Engine.restart(edit self) {
-  for k in 0..register_count { @registers[k] = seed(@curve, @places, @next + k * @step) }
+  claim identical(self, Engine { ..old self, registers: @registers, left_in_run: old @run_length })
+
+  @registers = first_registers(@curve, @places, @step, @next)
+  @left_in_run = @run_length
+  proof start_is_tracked(@course, @registers, @next)
+}
+
+fn first_registers(curve: Curve, places: Places, step: Step, x: Argument) -> Registers {
+  spec column = Column { curve, places, step }
+  claim every k in 0..register_count { is_fresh(column, k, x, result[k]) }
+
+  var registers = [Wide {}; register_count]
+  for k in 0..register_count {
+    invariant every j in 0..k { is_fresh_after(column, x, 0, j, registers[j]) }
+
+    registers[k] = seed(curve, places, x + k * step)
+    prove is_fresh(column, 0, x + k * step, registers[k])
+  }
+
   for order in 1..register_count {
+    invariant every j in 0..register_count { is_fresh_after(column, x, order - 1, j, registers[j]) }
+
     for k in reverse order..register_count {
-      @registers[k] = @registers[k].minus(@registers[k - 1])
+      invariant every j in 0..k { is_fresh_after(column, x, order - 1, j, registers[j]) }
+      invariant every j in k..register_count { is_fresh_after(column, x, order, j, registers[j]) }
+
+      spec next = registers[k]
+      registers[k] = registers[k].minus(registers[k - 1])
+      proof difference_is_fresh(
+        column,
+        order - 1,
+        x + (k - order) * step,
+        registers[k - 1],
+        next,
+        registers[k],
+      )
     }
   }
 
-  @left_in_run = @run_length
+  registers
 }
 
 fn seed(curve: Curve, places: Places, x: Argument) -> Wide {
+  claim signed(curve.true_value(x).in_units(places)).is_near(result.value(), seed_error, unit())
+
   value = curve.value(x).in_units(places).with_fewer_bits(fraction_bits)
   if value.low.add(natural(seed_error)).compare(value.high) < 0 {
     panic("the series is too rough to start the differences")
   }
 
+  proof low_end_is_near(curve.true_value(x).in_units(places), value)
   Wide.from_scaled(value.low)
 }
 
 // About one entry in 32,768 is too close to halfway for the registers to settle.
 fn Engine.entry_from_series(self) -> Int {
+  claim @curve.rounds_to(@next, @places, result)
+
   @curve.rounded(@next, @places).to_integer().to_int() else panic("18 places fit in an Int")
 }
 
@@ -90,6 +178,10 @@ fn neglected_difference(
   from: Argument,
   to: Argument,
 ) -> Nat {
+  spec largest = curve.largest_derivative(register_count, step, from, to)
+  claim largest.in_units(places).at_most(result.value(), unit())
+
+  proof wide.sizes_are_powers_of_two()
   bound = curve.derivative_bound(register_count, step, from, to)
   bound.in_units(places).with_fewer_bits(fraction_bits).high
 }

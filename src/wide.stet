@@ -14,8 +14,18 @@ pub spec fn word() -> Int { (1 << 32) * (1 << 32) }
 // `scaled` counts in the lowest bit.
 pub fn Wide.from_scaled(scaled: Nat) -> Wide {
   require scaled.bit_length() < 192
+  claim result.value() == scaled.value()
+
+  proof {
+    big.power_of_two_is_monotonic(big.bit_size(scaled.value()), 192)
+    big.fits_in_limbs(scaled.value(), 192)
+  }
 
   words = scaled.low_limbs(3)
+  prove big.limbs_value(words) == (words[2] * word() + words[1]) * word() + words[0] by {
+    unfold big.limbs_value(words) 4
+  }
+
   Wide { whole: Int(words[2]), high: words[1], low: words[0] }
 }
 
@@ -61,6 +71,10 @@ pub inline fn Wide.nearest(self) -> Int? {
         2 * (truth - rounded * word() * word()).abs() < word() * word()
       }
     }
+  }
+
+  claim if result is some(rounded) {
+    2 * ((@value() - rounded * word() * word()).abs() + tolerance()) < word() * word()
   }
 
   claim if result is none {
