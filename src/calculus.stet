@@ -1,7 +1,7 @@
 // The theorems of calculus that the proofs take as given. Each is a condition of the claims that
 // need it, since the prover has no real numbers. curve.tests and spacing.tests measure them.
-import ./curve { Argument, Curve, Step }
-import ./ratio { Ratio, keeps_order, looser_bound }
+import ./curve { Argument, Curve, Step, one }
+import ./ratio { Ratio, fraction, keeps_order, looser_bound }
 
 // An exact fraction that may be negative.
 pub spec data Signed { top: Int, bottom: Int } where bottom > 0
@@ -23,11 +23,13 @@ pub spec fn Signed.is_within(self, limit: Ratio) -> Bool {
 // A curve's true values at even steps, in units of the last place.
 pub spec data Column { curve: Curve, places: Int, step: Step }
 
+pub spec fn Column.value(self, x: Int) -> Ratio { @curve.true_value(x).in_units(@places) }
+
 // The forward difference of this order at x. Order 0 is the value itself.
 pub spec fn Column.difference(self, order: Int, x: Int) -> Signed {
   decreases order
 
-  if order <= 0 { return signed(@curve.true_value(x).in_units(@places)) }
+  if order <= 0 { return signed(@value(x)) }
   @difference(order - 1, x + @step).minus(@difference(order - 1, x))
 }
 
@@ -48,6 +50,69 @@ pub spec fn difference_is_bounded(curve: Curve, order: Int, spot: Spot) -> Bool 
   largest = curve.largest_derivative(order, step, from, to).in_units(places)
   is_in_range = curve.first <= from <= x and x + order * step <= to
   not is_in_range or Column { curve, places, step }.difference(order, x).is_within(largest)
+}
+
+// The true values at two rows and at a point between them, in units of the last place, as fractions
+// over `scale`.
+pub spec data Truth { scale: Int, at_row: Int, at_next_row: Int, between: Int }
+
+pub spec fn Column.truth(self, x: Int, past: Int) -> Truth {
+  claim result.scale > 0
+
+  over_one_scale(@value(x), @value(x + @step), @value(x + past))
+}
+
+pub spec fn over_one_scale(at_row: Ratio, at_next_row: Ratio, between: Ratio) -> Truth {
+  Truth {
+    scale: at_row.bottom * at_next_row.bottom * between.bottom,
+    at_row: at_row.top * at_next_row.bottom * between.bottom,
+    at_next_row: at_row.bottom * at_next_row.top * between.bottom,
+    between: at_row.bottom * at_next_row.bottom * between.top,
+  }
+}
+
+// How far the straight line between two rows is above the curve, in hundredths of a unit.
+pub spec fn Column.gap_to_chord(self, x: Int, past: Int) -> Signed {
+  opaque
+
+  truth = @truth(x, past)
+  chord = truth.at_row * (@step - past) + truth.at_next_row * past
+  Signed { top: 100 * (chord - truth.between * @step), bottom: truth.scale * @step }
+}
+
+// From the row at x to the next, the curve is within this many hundredths of the straight line.
+pub spec fn Column.bends_within(self, x: Int, limit: Ratio) -> Bool {
+  opaque
+
+  every past in 0..=@step { @gap_to_chord(x, past).is_within(limit) }
+}
+
+// A curve strays from a chord by at most step^2 / 8 times its largest second derivative.
+pub spec fn chord_theorem(curve: Curve) -> Bool {
+  opaque
+
+  every spot: Spot { bend_is_bounded(curve, spot) }
+}
+
+pub spec fn bend_is_bounded(curve: Curve, spot: Spot) -> Bool {
+  opaque
+
+  Spot { x, step, places, from, to } = spot
+  largest = largest_bend(curve.largest_derivative(2, one, from, to), places, step)
+  is_in_range = curve.first <= from <= x and x + step <= to
+  not is_in_range or Column { curve, places, step }.bends_within(x, largest)
+}
+
+// This is in hundredths of a unit.
+pub spec fn largest_bend(second_derivative: Ratio, places: Int, step: Int) -> Ratio {
+  second_derivative.in_units(places + 2).times(step).times(step).over(one).over(8 * one)
+}
+
+pub proof fn is_within_more(a: Signed, limit: Ratio, more: Int) {
+  require more >= 0, a.is_within(limit), limit.at_most(more, 1)
+  claim a.is_within(fraction(more, 1))
+
+  small_is_near_zero(a, limit, more, 1)
 }
 
 // It's no more than error / scale away from value / scale.

@@ -1,4 +1,5 @@
 // What a reader does between two rows, and how wrong the answer can be.
+import ./calculus { Truth }
 import ./curve { Step }
 
 // An error, in hundredths of a unit of the last place.
@@ -23,10 +24,6 @@ pub fn correction(difference: Int, past: Int, step: Step) -> Int {
 
   Int((2 * i128(difference) * past + step) / (2 * step))
 }
-
-// The true values of a curve at two rows and at a point between them, in units of the last place.
-// They're fractions over any `scale`, so they come as close to real numbers as anyone likes.
-pub spec data Truth { scale: Int, at_row: Int, at_next_row: Int, between: Int }
 
 // If both entries are correctly rounded, and the curve stays within `bend` of the straight line,
 // then a reader's answer is within the stated error. `added` is their rounded product, and a half
