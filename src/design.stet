@@ -1,4 +1,5 @@
 // A whole table's plan: its sections, their columns and their pages.
+import ./calculus { chord_theorem }
 import ./curve { Curve, Places }
 import ./layout { Placement, Position, page_head_lines }
 import ./lessons
@@ -13,11 +14,53 @@ pub type Design {
   pub readonly parts: List<Part>,
   pub readonly pages: Int,
 }
+  claim every part in @parts { part.is_sound(@curve, @places) }
+  // The sections cover the whole range, and the pages are counted to the end of the last one.
+  claim @parts.last() is some(last)
+    and last.section.to == @curve.last
+    and last.placement.end().page == @pages
+  claim every index, part in @parts { part.section.from == x_after(@parts, index, @curve) }
+  claim every index, part in @parts { part.placement.follows(position_after(@parts, index)) }
+
+// Its format and its placement are for its own rows, which fit their pages and keep their stated
+// error.
+pub spec fn Part.is_sound(self, curve: Curve, places: Int) -> Bool {
+  closing_rows = if @section.to == curve.last { 1 } else { 0 }
+  @format.curve == curve
+    and @format.places == places
+    and @format.section == @section
+    and @placement.columns == @format.columns
+    and @placement.rows == (@section.to - @section.from) / @section.step + closing_rows
+    and @placement.fits_its_pages()
+    and @section.from % @section.step == 0
+    and (not chord_theorem(curve) or @section.keeps_stated_error(curve, places))
+}
+
+// These say where the first `count` parts end.
+spec fn x_after(parts: [Part], count: Int, curve: Curve) -> Int {
+  if parts.get(count - 1) is some(part) { part.section.to } else { curve.first }
+}
+
+pub spec fn position_after(parts: [Part], count: Int) -> Position {
+  if parts.get(count - 1) is some(part) { part.placement.end() } else { after_instructions }
+}
+
+const after_instructions = Position {
+  page: 1,
+  lines_used: page_head_lines + lessons.instruction_lines,
+}
 
 pub fn Design.new(curve: Curve, places: Places) -> Design {
-  opening_lines = page_head_lines + lessons.instructions(curve, places).size
-  var position = Position { page: 1, lines_used: opening_lines }, parts = List<Part>()
-  for section in sections(curve, places) {
+  claim result.curve == curve and result.places == places
+
+  planned = sections(curve, places)
+  var position = after_instructions, parts = List<Part>()
+  for count, section in planned {
+    invariant parts.size == count and position == position_after(parts, count)
+    invariant every index, part in parts { part.section == planned[index] }
+    invariant every part in parts { part.is_sound(curve, places) }
+    invariant every index, part in parts { part.placement.follows(position_after(parts, index)) }
+
     format = RowFormat(curve, places, section)
     placement = position.place(format.row_count(), format.columns)
     parts.push(Part { section, format, placement })
@@ -42,6 +85,10 @@ pub fn within_limit(curve: Curve, places: Places, page_limit: Int) -> Design {
 }
 
 fn best_below(curve: Curve, places: Places, page_limit: Int) -> Design? {
+  claim if result is some(smaller) {
+    smaller.curve == curve and smaller.places < places and smaller.pages <= page_limit
+  }
+
   for fewer in reverse 1..places {
     smaller = Design(curve, fewer)
     if smaller.pages <= page_limit { return smaller }

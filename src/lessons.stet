@@ -15,8 +15,10 @@ pub fn title(curve: Curve, places: Places) -> Text {
   "{subject} TO {places.with_noun("PLACE", "PLACES")}"
 }
 
+pub const instruction_lines = 13
+
 // The lines that open the first page.
-pub fn instructions(curve: Curve, places: Places) -> List<Text> {
+pub fn instructions(curve: Curve, places: Places) -> [Text; instruction_lines] {
   beyond_the_table = match curve {
     :log => "For other numbers, move the point: log 10x = log x + 1."
     :sin => "For other angles, use sin (180 - x) = sin x and cos x = sin (90 - x)."

@@ -7,9 +7,9 @@ import ./spacing { Section }
 const divider = " | "
 
 pub type RowFormat {
-  curve: Curve,
-  places: Places,
-  section: Section,
+  pub readonly curve: Curve,
+  pub readonly places: Places,
+  pub readonly section: Section,
   pub readonly step_places: Size,
   argument_unit: Int,  // an argument's last printed place
   own_digits: Size,    // how many of an entry's digits are always printed
@@ -23,6 +23,8 @@ pub type RowFormat {
 }
 
 pub fn RowFormat.new(curve: Curve, places: Places, section: Section) -> RowFormat {
+  claim result.curve == curve and result.places == places and result.section == section
+
   step_places = places_of(section.step)
   argument_width = argument_text(last_row(curve, section), step_places).size
   entry_width = max(places + 2, "{curve.name} x".size)
