@@ -69,6 +69,14 @@ pub fn Design.new(curve: Curve, places: Places) -> Design {
   Design { curve, places, parts, pages: position.page }
 }
 
+pub proof fn Design.ends_within_its_pages(self, index: Int) {
+  require 0 <= index < @parts.size
+  decreases @parts.size - index
+  claim @parts[index].placement.end().page <= @pages
+
+  if index + 1 < @parts.size { @ends_within_its_pages(index + 1) }
+}
+
 // `fallback` is the most accurate smaller table that does fit.
 pub data TooLong { pages_needed: Int, fallback: Design? }
 

@@ -1,4 +1,5 @@
 // Writes numbers into the fixed-width fields of a page. Most of a long run is spent here.
+import ./paper { is_plain }
 
 const digit_pairs: [[u8; 2]; 100] = make_digit_pairs()
 
@@ -10,8 +11,12 @@ fn make_digit_pairs() -> [[u8; 2]; 100] {
 
 // Fills the field with the number's last digits, and returns the digits that are left over.
 pub inline fn put_last_digits(edit field: [u8], number: u64) -> u64 {
+  claim if is_plain(old field) { is_plain(field) }
+
   var rest = number, at = field.size
   while at >= 2 {
+    invariant if is_plain(old field) { is_plain(field) }
+
     at -= 2
     field[at..at + 2].copy_from(digit_pairs[Int(rest % 100)])
     rest /= 100
@@ -24,6 +29,8 @@ pub inline fn put_last_digits(edit field: [u8], number: u64) -> u64 {
 
 // Writes number / 10^places at the right of a blank field. It panics if the field is too narrow.
 pub inline fn put_decimal(edit field: [u8], number: u64, places: Size) {
+  claim if is_plain(old field) { is_plain(field) }
+
   var rest = number, at = field.size
   if places > 0 {
     rest = put_last_digits(edit field[at - places..], number)
@@ -32,6 +39,8 @@ pub inline fn put_decimal(edit field: [u8], number: u64, places: Size) {
   }
 
   loop {
+    invariant if is_plain(old field) { is_plain(field) }
+
     at -= 1
     field[at] = '0' + u8(rest % 10)
     rest /= 10

@@ -1,58 +1,101 @@
-// Computes a designed table's entries and writes its pages, holding only one panel at a time.
-import ./design { Design, Part }
+// Computes a designed table's entries and writes its pages, holding only one page at a time.
+import ./design { Design, Part, position_after }
 import ./engine { Engine }
-import ./layout { page_width }
+import ./layout { page_head_lines, page_width, panels_hold_every_row_once }
 import ./lessons
+import ./paper { Page }
 
 // Passes the text to `add` in pieces. A form feed begins each page after the first.
 pub fn print<E>(design: Design, add: fn([u8]) fails E) {
-  var out = List<u8>(), page = 1
-  write_page_head(edit out, design, page)
-  write_lines(edit out, lessons.instructions(design.curve, design.places))
+  // It sends the planned pages in order, and never more than those.
+  claim before send_page(_, number, _) {
+    number == send_page.calls.size + 1 and number <= design.pages
+  }
+
+  claim if succeeds { send_page.calls.size == design.pages }
+
+  title = lessons.title(design.curve, design.places)
+  var page = Page(), page_number = 1
+  start_page(edit page, title, page_number, design.pages)
+  page.write_paragraph(lessons.instructions(design.curve, design.places))
 
   for index, part in design.parts {
+    spec start = position_after(design.parts, index)
+
+    invariant page_number == start.page and page.lines.size == start.lines_used
+    invariant send_page.calls.size == page_number - 1
+
+    proof design.ends_within_its_pages(index)
     heading = lessons.heading(index + 1, part.section)
     var source = PanelEntries(design, part)
     for panel_index in 0..part.placement.panel_count() {
+      spec reached = if panel_index == 0 {
+        position_after(design.parts, index)
+      } else {
+        part.placement.after_panel(panel_index - 1)
+      }
+
+      invariant page_number == reached.page and page.lines.size == reached.lines_used
+      invariant send_page.calls.size == page_number - 1
+
       panel = part.placement.panel(panel_index)
-      if panel.page > page {
-        page = panel.page
-        out.push(form_feed)
-        write_page_head(edit out, design, page)
+      if panel.page > page_number {
+        send_page(page, page_number, add)
+        page_number = panel.page
+        start_page(edit page, title, page_number, design.pages)
       }
 
       source.move_on(panel.rows)
-      out.extend("\n{heading}\n")
-      if panel_index == 0 {
-        example = lessons.worked_example(
-          design.curve,
-          design.places,
-          index + 1,
-          part.section,
-          source.entries,
-        )
-        write_lines(edit out, example)
-      }
-
-      out.push('\n')
-      part.format.write_titles(edit out, panel)
-      part.format.write_rows(edit out, panel, source.entries)
-      add(out)
-      out.clear()
+      write_panel(edit page, part, index + 1, heading, panel_index, source.entries)
     }
   }
+
+  send_page(page, page_number, add)
 }
 
 const form_feed: u8 = 12
 
-fn write_page_head(edit out: List<u8>, design: Design, page: Int) {
-  title = lessons.title(design.curve, design.places)
-  number = "page {page} of {design.pages}"
-  out.extend("{title}{number.pad_start(page_width - title.size)}\n")
+fn send_page<E>(page: Page, number: Int, add: fn([u8]) fails E) {
+  if number > 1 { add([form_feed]) }
+  add(page.text)
 }
 
-fn write_lines(edit out: List<u8>, lines: [Text]) {
-  for line in lines { out.extend("{line}\n") }
+fn start_page(edit page: Page, title: Str, page_number: Int, pages: Int) {
+  claim page.lines.size == page_head_lines
+
+  number = "page {page_number} of {pages}"
+  page.clear()
+  page.write_prose("{title}{number.pad_start(page_width - title.size)}")
+}
+
+fn write_panel(
+  edit page: Page,
+  part: Part,
+  section_number: Int,
+  heading: Str,
+  index: Int,
+  entries: [Int],
+) {
+  proved require part.is_sound(part.format.curve, part.format.places)
+  proved require 0 <= index < part.placement.panel_count()
+  proved require page.lines.size
+    == if index == 0 { part.placement.lines_above } else { page_head_lines }
+  claim page.lines.size == part.placement.after_panel(index).lines_used
+
+  Part { section, format, placement } = part
+  panel = placement.panel(index)
+  proof panels_hold_every_row_once(placement, index)
+  prove placement.after_panel(index).lines_used <= layout.page_lines
+  page.write_line("")
+  page.write_prose(heading)
+  if index == 0 {
+    example = lessons.worked_example(format.curve, format.places, section_number, section, entries)
+    page.write_paragraph(example)
+  }
+
+  page.write_line("")
+  format.write_titles(edit page, panel)
+  format.write_rows(edit page, panel, entries)
 }
 
 // The entries of one panel's rows, and of the row after them, which its last difference needs.

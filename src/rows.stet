@@ -1,7 +1,8 @@
 // Sets a section's rows in columns: an argument, an entry, and the difference to the next entry.
 import ./curve { Argument, Curve, Places, Step, argument_places, one }
 import ./digits { put_decimal, put_last_digits, with_point }
-import ./layout { ColumnCount, Panel, group_rows, page_width }
+import ./layout { ColumnCount, Panel, group_rows, lines_for, page_lines, page_width }
+import ./paper { Page, is_plain }
 import ./spacing { Section }
 
 const divider = " | "
@@ -20,7 +21,10 @@ pub type RowFormat {
   entry_end: Size,
   width: Size,
   pub readonly columns: ColumnCount,
+  title: Text,  // the names of a column's fields
 }
+  // A line of full columns fits across the page.
+  claim @columns * (@width + divider.size) - divider.size <= page_width
 
 pub fn RowFormat.new(curve: Curve, places: Places, section: Section) -> RowFormat {
   claim result.curve == curve and result.places == places and result.section == section
@@ -52,6 +56,9 @@ pub fn RowFormat.new(curve: Curve, places: Places, section: Section) -> RowForma
     entry_end: argument_width + gap + entry_width,
     width: fields_width + 2 * gap,
     columns,
+    title: "x".pad_start(argument_width)
+      + "{curve.name} x".pad_start(gap + entry_width)
+      + "d".pad_start(gap + difference_width),
   }
 }
 
@@ -80,48 +87,67 @@ pub fn argument_text(x: Argument, places: Size) -> Text {
 }
 
 // Adds the columns' titles and the rule below them.
-pub fn RowFormat.write_titles(self, edit out: List<u8>, panel: Panel) {
-  title = "x".pad_start(@argument_end)
-    + "{@curve.name} x".pad_start(@entry_end - @argument_end)
-    + "d".pad_start(@width - @entry_end)
+pub fn RowFormat.write_titles(self, edit page: Page, panel: Panel) {
+  proved require page.lines.size + 2 <= page_lines
+  claim page.lines.size == old page.lines.size + 2
+
   columns = panel.rows.ceil_div(panel.height)
-  titles = List.filled(columns, title).join(divider)
-  rule = List.filled(columns, "-".repeat(@width)).join("-+-")
-  out.extend("{titles}\n{rule}\n")
+  page.write_prose(List.filled(columns, @title).join(divider))
+  page.write_prose(List.filled(columns, "-".repeat(@width)).join("-+-"))
 }
 
 // `entries` has one for each of the panel's rows, and then the next row's, unless the table ends.
-pub fn RowFormat.write_rows(self, edit out: List<u8>, panel: Panel, entries: [Int]) {
+pub fn RowFormat.write_rows(self, edit page: Page, panel: Panel, entries: [Int]) {
   require panel.rows <= entries.size <= panel.rows + 1
+  proved require 1 <= panel.height <= page_lines and panel.rows <= panel.height * @columns
+  proved require page.lines.size + lines_for(panel.height) <= page_lines
+  claim page.lines.size == old page.lines.size + lines_for(panel.height)
 
   first_argument = (@section.from + panel.first_row * @section.step) / @argument_unit
   argument_step = @section.step / @argument_unit
   for line in 0..panel.height {
+    invariant page.lines.size == old page.lines.size + line + max(line - 1, 0) / group_rows
+
     starts_group = line % group_rows == 0
-    if starts_group and line > 0 { out.push('\n') }
+    if starts_group and line > 0 { page.write_line("") }
+    var text = [u8(' '); page_width], end = 0
     for row in line..panel.rows by panel.height {
-      if row > line { out.extend(divider) }
-      start = out.size
-      out.grow_by(@width, ' ')
-      edit cell = out[start..]
-      put_decimal(
-        edit cell[..@argument_end],
-        u64(first_argument + row * argument_step),
-        @step_places,
-      )
+      invariant is_plain(text)
 
-      entry = entries[row]
-      if starts_group or entry / @shared_unit != entries[row - 1] / @shared_unit {
-        put_decimal(edit cell[@argument_end + 1..@entry_end], u64(entry), @places)
-      } else {
-        _ = put_last_digits(edit cell[@entry_end - @own_digits..@entry_end], u64(entry))
+      if row > line {
+        text[end..end + divider.size].copy_from(divider)
+        end += divider.size
       }
 
-      if entries.get(row + 1) is some(next) {
-        put_decimal(edit cell[@entry_end + 1..], u64(next - entry), 0)
-      }
+      argument = first_argument + row * argument_step
+      @write_cell(edit text[end..end + @width], argument, entries, row, starts_group)
+      end += @width
     }
 
-    out.push('\n')
+    page.write_line(text[..end])
+  }
+}
+
+inline fn RowFormat.write_cell(
+  self,
+  edit cell: [u8],
+  argument: Int,
+  entries: [Int],
+  row: Int,
+  starts_group: Bool,
+) {
+  claim if is_plain(old cell) { is_plain(cell) }
+
+  put_decimal(edit cell[..@argument_end], u64(argument), @step_places)
+
+  entry = entries[row]
+  if starts_group or entry / @shared_unit != entries[row - 1] / @shared_unit {
+    put_decimal(edit cell[@argument_end + 1..@entry_end], u64(entry), @places)
+  } else {
+    _ = put_last_digits(edit cell[@entry_end - @own_digits..@entry_end], u64(entry))
+  }
+
+  if entries.get(row + 1) is some(next) {
+    put_decimal(edit cell[@entry_end + 1..], u64(next - entry), 0)
   }
 }

@@ -1,8 +1,8 @@
 fn RowFormat.text(self, panel: Panel, entries: [Int]) -> List<Text> {
-  var out = List<u8>()
-  @write_titles(edit out, panel)
-  @write_rows(edit out, panel, entries)
-  out.utf8_lossy().lines().map(line => "{line}")
+  var page = Page()
+  @write_titles(edit page, panel)
+  @write_rows(edit page, panel, entries)
+  page.text.utf8_lossy().lines().map(line => "{line}")
 }
 
 test "leading digits appear at the top of a column, and where they change" {
