@@ -1,9 +1,10 @@
 // Computes a designed table's entries and writes its pages, holding only one page at a time.
 import ./design { Design, Part, position_after }
-import ./engine { Engine }
+import ./engine { Engine, is_smooth }
 import ./layout { page_head_lines, page_width, panels_hold_every_row_once }
 import ./lessons
 import ./paper { Page }
+import ./rows { RowFormat }
 
 // Passes the text to `add` in pieces. A form feed begins each page after the first.
 pub fn print<E>(design: Design, add: fn([u8]) fails E) {
@@ -27,7 +28,7 @@ pub fn print<E>(design: Design, add: fn([u8]) fails E) {
 
     proof design.ends_within_its_pages(index)
     heading = lessons.heading(index + 1, part.section)
-    var source = PanelEntries(design, part)
+    var source = PanelEntries(part.format)
     for panel_index in 0..part.placement.panel_count() {
       spec reached = if panel_index == 0 {
         position_after(design.parts, index)
@@ -37,8 +38,13 @@ pub fn print<E>(design: Design, add: fn([u8]) fails E) {
 
       invariant page_number == reached.page and page.lines.size == reached.lines_used
       invariant send_page.calls.size == page_number - 1
+      invariant source.format == part.format
+      invariant if panel_index < part.placement.panel_count() {
+        source.last_row() == part.placement.panel(panel_index).first_row
+      }
 
       panel = part.placement.panel(panel_index)
+      proof panels_hold_every_row_once(part.placement, panel_index)
       if panel.page > page_number {
         send_page(page, page_number, add)
         page_number = panel.page
@@ -80,6 +86,10 @@ fn write_panel(
   proved require 0 <= index < part.placement.panel_count()
   proved require page.lines.size
     == if index == 0 { part.placement.lines_above } else { page_head_lines }
+  proved require if is_smooth(part.format.curve) {
+    part.format.are_correct(part.placement.panel(index).first_row, entries)
+  }
+
   claim page.lines.size == part.placement.after_panel(index).lines_used
 
   Part { section, format, placement } = part
@@ -99,17 +109,40 @@ fn write_panel(
 }
 
 // The entries of one panel's rows, and of the row after them, which its last difference needs.
-type PanelEntries { engine: Engine, steps_left: Int, entries: List<Int> }
+type PanelEntries {
+  engine: Engine,
+  steps_left: Int,
+  entries: List<Int>,
+  format: ProofOnly<RowFormat>,
+}
+  claim @engine.curve == @format.curve and @engine.places == @format.places
+  claim @engine.step == @format.section.step
+  claim @engine.next == @format.section.from + (@last_row() + 1) * @engine.step
+  claim @entries.size >= 1 and @steps_left >= 0
+  claim if is_smooth(@format.curve) {
+    @format.are_correct(@last_row() + 1 - @entries.size, @entries)
+  }
 
-fn PanelEntries.new(design: Design, part: Part) -> PanelEntries {
-  section = part.section
-  var engine = Engine(design.curve, design.places, section.step, section.from, section.to)
-  var entries: List<Int> = [0]
-  engine.fill(edit entries)
-  PanelEntries { engine, steps_left: (section.to - section.from) / section.step, entries }
+// The row of the section that the last entry is for.
+spec fn PanelEntries.last_row(self) -> Int {
+  (@format.section.to - @format.section.from) / @format.section.step - @steps_left
 }
 
-fn PanelEntries.move_on(edit self, rows: Int) {
+fn PanelEntries.new(format: RowFormat) -> PanelEntries {
+  claim result.format == format and result.last_row() == 0
+
+  section = format.section
+  var engine = Engine(format.curve, format.places, section.step, section.from, section.to)
+  var entries: List<Int> = [0]
+  engine.fill(edit entries)
+  steps_left = (section.to - section.from) / section.step
+  PanelEntries { engine, steps_left, entries, format: proof_only(format) }
+}
+
+fn PanelEntries.move_on(edit self, rows: Size) {
+  claim @format == old @format and @steps_left == max(old @steps_left - rows, 0)
+  claim @last_row() + 1 - @entries.size == (old self).last_row()
+
   steps = min(rows, @steps_left)  // The table's last row has none after it.
   @entries[0] = @entries[@entries.size - 1]
   @entries.truncate(1)

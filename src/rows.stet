@@ -1,6 +1,7 @@
 // Sets a section's rows in columns: an argument, an entry, and the difference to the next entry.
 import ./curve { Argument, Curve, Places, Step, argument_places, one }
 import ./digits { put_decimal, put_last_digits, with_point }
+import ./engine { is_smooth }
 import ./layout { ColumnCount, Panel, group_rows, lines_for, page_lines, page_width }
 import ./paper { Page, is_plain }
 import ./spacing { Section }
@@ -96,9 +97,17 @@ pub fn RowFormat.write_titles(self, edit page: Page, panel: Panel) {
   page.write_prose(List.filled(columns, "-".repeat(@width)).join("-+-"))
 }
 
+// They're the correctly rounded values of the section's rows, from `first_row` on.
+pub spec fn RowFormat.are_correct(self, first_row: Int, entries: [Int]) -> Bool {
+  every row, entry in entries {
+    @curve.rounds_to(@section.from + (first_row + row) * @section.step, @places, entry)
+  }
+}
+
 // `entries` has one for each of the panel's rows, and then the next row's, unless the table ends.
 pub fn RowFormat.write_rows(self, edit page: Page, panel: Panel, entries: [Int]) {
   require panel.rows <= entries.size <= panel.rows + 1
+  proved require if is_smooth(@curve) { @are_correct(panel.first_row, entries) }
   proved require 1 <= panel.height <= page_lines and panel.rows <= panel.height * @columns
   proved require page.lines.size + lines_for(panel.height) <= page_lines
   claim page.lines.size == old page.lines.size + lines_for(panel.height)
