@@ -1,5 +1,5 @@
 // These tests read the printed pages as a person would, and know nothing of how they were laid out.
-import ./curve { Curve, Places, one }
+import ./curve { Curve, Places, max_places, one }
 
 data Row { x: Int, entry: Int, difference: Int?, step: Int, error_hundredths: Int }
 
@@ -84,5 +84,72 @@ test "prints as many pages as were designed, and each fits the paper" {
     lines = page.lines()
     expect lines[0].ends_with("page {index + 1} of {pages.size}")
     expect lines.size <= 60 and lines.all(line => line.size <= 80)
+  }
+}
+
+// Writes one panel on a page of its own, without the millions of pages that may come before it.
+fn printed_panel(design: Design, part_index: Int, panel_index: Int) -> Text {
+  part = design.parts[part_index]
+  (section, panel) = (part.section, part.placement.panel(panel_index))
+  from = section.from + panel.first_row * section.step
+  var engine = Engine(design.curve, design.places, section.step, from, section.to)
+  var entries = List.filled(min(panel.rows, (section.to - from) / section.step) + 1, 0)
+  engine.fill(edit entries)
+
+  var page = Page()
+  start_page(edit page, lessons.title(design.curve, design.places), panel.page, design.pages)
+  if panel_index == 0 {
+    for _ in page_head_lines..part.placement.lines_above { page.write_line("") }
+  }
+
+  heading = lessons.heading(part_index + 1, section)
+  write_panel(edit page, part, part_index + 1, heading, panel_index, entries)
+  page.text.utf8_lossy()
+}
+
+// Works the example from the printed rows, and compares each of its figures.
+fn check_example(design: Design, text: Str, rows: [Row]) {
+  (_, some(example)) = text.cut_text("Example: ") else panic("a section opens with an example")
+  lines = example.lines().map(line => line.words().list())
+  x = number(lines[0][0], 12)
+  row = rows.last_where(row => row.x <= x) else panic("the example's row is on its page")
+  difference = row.difference else panic("the example is between two rows")
+  hundredths = number(lines[0][2], 2)
+  added = (hundredths * difference + 50) / 100
+  expect 100 * (x - row.x) == hundredths * row.step
+  expect number(lines[0][10].trim_suffix("."), 12) == row.x
+  expect number(lines[1][3], design.places) == row.entry
+  expect number(lines[2][0], 2) == hundredths and number(lines[2][2], 0) == difference
+  expect number(lines[2][4].trim_suffix(","), 2) == hundredths * difference
+  expect lines[2][6] == "+{added}"
+  expect lines[3][0] == design.curve.name and number(lines[3][1], 12) == x
+  expect number(lines[3][2], design.places) == row.entry + added
+}
+
+test "in every table, each section's first, middle and last pages read back" {
+  set_time_limit(120s)
+  design = Design(each(Curve.all), each(1..=max_places))
+  (curve, places) = (design.curve, design.places)
+  for index, part in design.parts {
+    last = part.placement.panel_count() - 1
+    for panel_index in Set.of([0, last / 2, last]) {
+      text = printed_panel(design, index, panel_index)
+      expect text.lines().size <= 60 and text.lines().all(line => line.size <= 80)
+
+      rows = read_rows(text)
+      if panel_index == 0 { check_example(design, text, rows) }
+      var x = part.section.from + part.placement.panel(panel_index).first_row * part.section.step
+      var entry = true_value(curve, x, places)
+      for row in rows {
+        expect row.x == x and row.entry == entry
+        expect (row.difference is none) == (x == curve.last)
+        difference = row.difference else continue
+        x += row.step
+        entry = true_value(curve, x, places)
+        expect row.entry + difference == entry
+      }
+
+      if panel_index == last { expect x == part.section.to }
+    }
   }
 }
