@@ -62,9 +62,20 @@ pub fn print<E>(design: Design, add: fn([u8]) fails E) {
 const form_feed: u8 = 12
 
 fn send_page<E>(page: Page, number: Int, add: fn([u8]) fails E) {
-  if number > 1 { add([form_feed]) }
-  add(page.text)
+  // It sends the page's text and nothing else, after a form feed unless it's the first page.
+  spec form_feeds = if number > 1 { 1 } else { 0 }
+  claim before send(piece, _) {
+    if send.calls.size < form_feeds { piece == [12] } else { piece == page.text }
+  }
+
+  claim if succeeds { send.calls.size == form_feeds + 1 }
+
+  if number > 1 { send([form_feed], add) }
+  send(page.text, add)
 }
+
+// A claim can't name the calls of `add`, so they all go through here.
+fn send<E>(piece: [u8], add: fn([u8]) fails E) { add(piece) }
 
 fn start_page(edit page: Page, title: Str, page_number: Int, pages: Int) {
   claim page.lines.size == page_head_lines
