@@ -18,6 +18,16 @@ test "a refusal names the most places that do fit" {
   expect false
 }
 
+test "at every table's length, a refusal offers the most places that fit" {
+  curve = each(Curve.all)
+  lengths = List.filled_by(max_places - 1, k => Design(curve, k + 1).pages)
+  for limit in lengths {
+    var offered: Int? = none
+    _ = within_limit(curve, max_places, limit) catch refusal { offered = refusal.fallback?.places }
+    expect offered == lengths.find_last_where(pages => pages <= limit).map(k => k + 1)
+  }
+}
+
 test "three places fit on one page, with their instructions" {
   expect Design(each(Curve.all), 3).pages == 1
 }

@@ -32,6 +32,9 @@ fn main() -> u8 {
 
 fn print_table(options: Options) {
   claim before printer.print(table, _) { table.pages <= options.pages }
+  claim before printer.print(table, _) {
+    table.curve == options.function and table.places == options.places
+  }
 
   table = within_limit(options.function, options.places, options.pages)
   io.with_stdout(add => printer.print(table, add))
