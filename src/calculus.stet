@@ -133,10 +133,7 @@ pub proof fn errors_add(
   scale: Int,
 ) {
   require b.is_near(q, q_error, scale)
-  claim if a.is_near(p, p_error, scale) { a.minus(b).is_near(p - q, p_error + q_error, scale) } by {
-    scaled_bound(a.top * scale - p * a.bottom, p_error * a.bottom, b.bottom)
-    scaled_bound(b.top * scale - q * b.bottom, q_error * b.bottom, a.bottom)
-  }
+  claim if a.is_near(p, p_error, scale) { a.minus(b).is_near(p - q, p_error + q_error, scale) }
 
   claim if a.minus(b).is_near(p, p_error, scale) { a.is_near(p + q, p_error + q_error, scale) } by {
     scaled_bound(b.top * scale - q * b.bottom, q_error * b.bottom, a.bottom)
@@ -147,10 +144,6 @@ pub proof fn errors_add(
 pub proof fn small_is_near_zero(a: Signed, limit: Ratio, error: Int, scale: Int) {
   require scale > 0, a.is_within(limit), limit.at_most(error, scale)
   claim a.is_near(0, error, scale)
-
-  size = Ratio { top: a.top.abs(), bottom: a.bottom }
-  prove size.at_most(limit.top, limit.bottom)
-  looser_bound(size, limit.top, limit.bottom, error, scale)
 }
 
 pub proof fn is_near_between_bounds(a: Ratio, value: Int, error: Int, scale: Int) {
@@ -161,7 +154,4 @@ pub proof fn is_near_between_bounds(a: Ratio, value: Int, error: Int, scale: Int
 proof fn scaled_bound(value: Int, bound: Int, factor: Int) {
   require factor > 0
   claim (value.abs() <= bound) == (-bound * factor <= value * factor <= bound * factor)
-
-  keeps_order(value, bound, factor)
-  keeps_order(-bound, value, factor)
 }

@@ -57,9 +57,7 @@ pub fn Design.new(curve: Curve, places: Places) -> Design {
   var position = after_instructions, parts = List<Part>()
   for count, section in planned {
     invariant parts.size == count and position == position_after(parts, count)
-    invariant every index, part in parts { part.section == planned[index] }
     invariant every part in parts { part.is_sound(curve, places) }
-    invariant every index, part in parts { part.placement.follows(position_after(parts, index)) }
 
     format = RowFormat(curve, places, section)
     placement = position.place(format.row_count(), format.columns)

@@ -39,8 +39,6 @@ pub inline fn put_decimal(edit field: [u8], number: u64, places: Size) {
   }
 
   loop {
-    invariant if is_plain(old field) { is_plain(field) }
-
     at -= 1
     field[at] = '0' + u8(rest % 10)
     rest /= 10

@@ -71,7 +71,6 @@ pub fn Engine.fill(edit self, edit entries: [Int]) {
   }
 
   for row in 0..entries.size {
-    invariant @curve == old @curve and @places == old @places and @step == old @step
     invariant @last == old @last and @next == old @next + row * @step
     invariant if is_smooth(@curve) {
       every k in 0..row { @curve.rounds_to(old @next + k * @step, @places, entries[k]) }
@@ -129,6 +128,7 @@ fn first_registers(curve: Curve, places: Places, step: Step, x: Argument) -> Reg
   }
 
   for order in 1..register_count {
+    // Each round leaves one more register finished, and raises the order of those after it.
     invariant every j in 0..register_count { is_fresh_after(column, x, order - 1, j, registers[j]) }
 
     for k in reverse order..register_count {
@@ -181,7 +181,6 @@ fn neglected_difference(
   spec largest = curve.largest_derivative(register_count, step, from, to)
   claim largest.in_units(places).at_most(result.value(), unit())
 
-  proof wide.sizes_are_powers_of_two()
   bound = curve.derivative_bound(register_count, step, from, to)
   bound.in_units(places).with_fewer_bits(fraction_bits).high
 }
@@ -193,9 +192,6 @@ fn drift_bound(neglected: Nat, steps: Size) -> Nat {
   claim result.value() == drift(neglected, 0, steps)
 
   proof drift_is_its_parts(neglected, 0, steps)
-  proof if steps < register_count {
-    far_registers_add_nothing(neglected, 0, steps, register_count + 1)
-  }
 
   var bound = Nat.zero(), uses = natural(1)
   for k in 0..register_count {
@@ -203,7 +199,6 @@ fn drift_bound(neglected: Nat, steps: Size) -> Nat {
     invariant bound.value() == drift_from(neglected, 0, steps, k)
 
     proof next_in_row(steps, k)
-    proof big.power_of_two_is_shift(k)
     bound = bound.add(uses.mul(natural(seed_error << k)))
     if k == steps { return bound }
     next_uses = uses.mul(natural(steps - k)).div_rem(natural(k + 1)) else panic("k + 1 is positive")
@@ -219,9 +214,9 @@ fn longest_run(neglected: Nat, wanted: Size) -> Size {
   claim result >= 1 and drift(neglected, 0, result - 1) <= wide.tolerance()
 
   tolerance = natural(1).shl(tolerance_bits)
-  proof wide.sizes_are_powers_of_two()
   var safe = 1, too_long = wanted + 1
   while safe + 1 < too_long {
+    // The search only ever keeps a length that it has found to be safe.
     invariant safe >= 1 and drift(neglected, 0, safe - 1) <= wide.tolerance()
 
     length = (safe + too_long) / 2

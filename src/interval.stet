@@ -49,7 +49,6 @@ pub fn Interval.ratio(numerator: Int, denominator: Int, bits: Size) -> Interval 
   claim result.bits == bits and result.holds(fraction(numerator, denominator))
 
   scaled = natural(numerator).shl(bits)
-  prove Interval { low: scaled, high: scaled, bits }.holds(fraction(numerator, 1))
   Interval { low: scaled, high: scaled, bits }.over(denominator)
 }
 

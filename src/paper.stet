@@ -47,9 +47,5 @@ pub fn Page.write_paragraph(edit self, lines: [Text]) {
   proved require @lines.size + lines.size <= page_lines
   claim @lines.size == old @lines.size + lines.size
 
-  for count, line in lines {
-    invariant @lines.size == old @lines.size + count
-
-    @write_prose(line)
-  }
+  for line in lines { @write_prose(line) }
 }

@@ -105,7 +105,6 @@ fn write_panel(
 
   Part { section, format, placement } = part
   panel = placement.panel(index)
-  proof panels_hold_every_row_once(placement, index)
   prove placement.after_panel(index).lines_used <= layout.page_lines
   page.write_line("")
   page.write_prose(heading)

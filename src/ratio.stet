@@ -50,9 +50,6 @@ pub spec fn Ratio.rounds_to(self, whole: Int) -> Bool {
 pub proof fn bounds_of_sum(a: Ratio, b: Ratio, p: Int, q: Int, scale: Int) {
   claim if a.at_least(p, scale) and b.at_least(q, scale) { a.plus(b).at_least(p + q, scale) }
   claim if a.at_most(p, scale) and b.at_most(q, scale) { a.plus(b).at_most(p + q, scale) }
-
-  keeps_order(p * a.bottom, a.top * scale, b.bottom)
-  keeps_order(q * b.bottom, b.top * scale, a.bottom)
 }
 
 pub proof fn bounds_of_difference(a: Ratio, b: Ratio, p: Int, q: Int, scale: Int) {
@@ -69,13 +66,9 @@ pub proof fn bounds_of_difference(a: Ratio, b: Ratio, p: Int, q: Int, scale: Int
 
 pub proof fn bounds_of_product(a: Ratio, b: Ratio, p: Int, s: Int, q: Int, t: Int) {
   require p >= 0, s >= 0, q >= 0, t >= 0
-  claim if a.at_least(p, s) and b.at_least(q, t) { a.product(b).at_least(p * q, s * t) } by {
-    products_keep_order(p * a.bottom, a.top * s, q * b.bottom, b.top * t)
-  }
+  claim if a.at_least(p, s) and b.at_least(q, t) { a.product(b).at_least(p * q, s * t) }
 
-  claim if a.at_most(p, s) and b.at_most(q, t) { a.product(b).at_most(p * q, s * t) } by {
-    products_keep_order(a.top * s, p * a.bottom, b.top * t, q * b.bottom)
-  }
+  claim if a.at_most(p, s) and b.at_most(q, t) { a.product(b).at_most(p * q, s * t) }
 }
 
 // The bound p / s can be replaced by a looser one, q / t.
@@ -83,10 +76,6 @@ pub proof fn looser_bound(a: Ratio, p: Int, s: Int, q: Int, t: Int) {
   require s > 0, t > 0
   claim if a.at_least(p, s) and q * s <= p * t { a.at_least(q, t) }
   claim if a.at_most(p, s) and p * t <= q * s { a.at_most(q, t) }
-
-  keeps_order(p * a.bottom, a.top * s, t)
-  keeps_order(q * s, p * t, a.bottom)
-  keeps_order(q * a.bottom, a.top * t, s)
 }
 
 pub proof fn keeps_order(a: Int, b: Int, factor: Int) {

@@ -75,7 +75,6 @@ pub fn sections(curve: Curve, places: Places) -> List<Section> {
   while from < curve.last {
     invariant curve.first <= from <= curve.last and from % curve.widest_step == 0
     invariant reach(found, curve, from)
-    invariant every section in found { section.from % section.step == 0 }
     invariant if chord_theorem(curve) {
       every section in found { section.allows_for_bend(curve, places) }
     }
@@ -104,7 +103,6 @@ fn widest_rows(curve: Curve, places: Places, from: Argument, to: Argument) -> Se
     if step > curve.widest_step { continue }
     if allowed_bend(curvature, places, step) is some(bend) {
       section = Section { from, to, step, bend }
-      proof ends_are_on_steps(section)
       proof bound_allows_for_bend(section, curve, places)
       return section
     }

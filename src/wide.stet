@@ -16,15 +16,9 @@ pub fn Wide.from_scaled(scaled: Nat) -> Wide {
   require scaled.bit_length() < 192
   claim result.value() == scaled.value()
 
-  proof {
-    big.power_of_two_is_monotonic(big.bit_size(scaled.value()), 192)
-    big.fits_in_limbs(scaled.value(), 192)
-  }
-
+  proof big.power_of_two_is_monotonic(big.bit_size(scaled.value()), 192)
   words = scaled.low_limbs(3)
-  prove big.limbs_value(words) == (words[2] * word() + words[1]) * word() + words[0] by {
-    unfold big.limbs_value(words) 4
-  }
+  prove big.limbs_value(words) == (words[2] * word() + words[1]) * word() + words[0]
 
   Wide { whole: Int(words[2]), high: words[1], low: words[0] }
 }
@@ -55,11 +49,6 @@ pub spec fn tolerance() -> Int { (1 << (tolerance_bits - 64)) * word() }
 
 pub proof fn sizes_are_powers_of_two() {
   claim power(2, tolerance_bits) == tolerance() and power(2, fraction_bits) == word() * word()
-
-  big.power_of_two_is_shift(64)
-  big.power_of_two_is_shift(tolerance_bits - 64)
-  big.exponents_add(2, 64, 64)
-  big.exponents_add(2, tolerance_bits - 64, 64)
 }
 
 // Returns the whole number that's nearest to every value within the tolerance of this one, or none

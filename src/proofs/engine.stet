@@ -62,22 +62,12 @@ proof fn parts_add_as_registers_do(neglected: Nat, k: Int, steps: Int, count: In
   if count > 0 { parts_add_as_registers_do(neglected, k, steps, count - 1) }
 }
 
-proof fn far_registers_add_nothing(neglected: Nat, k: Int, steps: Int, count: Int) {
-  require 0 <= steps < count
-  decreases count
-  claim drift_from(neglected, k, steps, count) == drift_from(neglected, k, steps, steps + 1)
-
-  if count > steps + 1 { far_registers_add_nothing(neglected, k, steps, count - 1) }
-}
-
 proof fn drift_is_its_parts(neglected: Nat, k: Int, steps: Int) {
   require 0 <= k <= register_count, steps >= 0
   decreases steps
   claim drift(neglected, k, steps) == drift_from(neglected, k, steps, register_count + 1 - k)
 
-  if steps == 0 {
-    far_registers_add_nothing(neglected, k, 0, register_count + 1 - k)
-  } else if k < register_count {
+  if steps > 0 and k < register_count {
     drift_is_its_parts(neglected, k, steps - 1)
     drift_is_its_parts(neglected, k + 1, steps - 1)
     parts_add_as_registers_do(neglected, k, steps, register_count + 1 - k)
@@ -113,8 +103,6 @@ proof fn low_end_is_near(truth: Ratio, value: Interval) {
 
   wide.sizes_are_powers_of_two()
   looser_bound(truth, low, unit(), low - seed_error, unit())
-  looser_bound(truth, value.high.value(), unit(), low + seed_error, unit())
-  calculus.is_near_between_bounds(truth, low, seed_error, unit())
 }
 
 proof fn difference_is_fresh(
@@ -218,7 +206,6 @@ proof fn step_keeps_track(course: Course, before: Registers, after: Registers, x
   claim course.is_smooth_from(x + course.column.step)
   claim course.is_tracked(after, x + course.column.step, steps + 1)
 
-  prove course.tracks(register_count, x, steps, 0)
   prove every k in 0..register_count {
     course.tracks(k, x + course.column.step, steps + 1, after[k].value())
   } by {

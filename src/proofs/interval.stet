@@ -39,7 +39,6 @@ proof fn quotient_is_held(x: Interval, y: Interval, z: Interval, a: Ratio, b: Ra
 
   (scale, inverse) = (x.scale(), fraction(b.bottom, b.top))
   prove b.top > 0
-  prove inverse.at_least(scale, y.high.value()) and inverse.at_most(scale, y.low.value())
   end_of_product(a, inverse, x.low.value(), scale, y.high.value(), z.low.value(), scale)
   end_of_product(a, inverse, x.high.value(), scale, y.low.value(), z.high.value(), scale)
 }
@@ -51,7 +50,6 @@ proof fn multiple_is_held(x: Interval, z: Interval, a: Ratio, top: Int, bottom: 
   claim z.holds(a.product(fraction(top, bottom)))
 
   b = fraction(top, bottom)
-  prove b.at_least(top, bottom) and b.at_most(top, bottom)
   end_of_product(a, b, x.low.value(), top, bottom, z.low.value(), x.scale())
   end_of_product(a, b, x.high.value(), top, bottom, z.high.value(), x.scale())
 }
@@ -67,8 +65,6 @@ proof fn end_of_product(a: Ratio, b: Ratio, p: Int, q: Int, t: Int, end: Int, sc
     a.product(b).at_most(end, scale)
   }
 
-  bounds_of_product(a, b, p, scale, q, t)
-  keeps_order(end * t, p * q, scale)
   looser_bound(a.product(b), p * q, scale * t, end, scale)
 }
 
@@ -83,7 +79,6 @@ proof fn is_held_with_fewer_bits(x: Interval, z: Interval, a: Ratio) {
   big.exponents_add(2, z.bits, x.bits - z.bits)
   keeps_order(z.low.value() * dropped, x.low.value(), z.scale())
   keeps_order(z.high.value() * dropped, x.high.value(), z.scale())
-  looser_bound(a, x.low.value(), x.scale(), z.low.value(), z.scale())
   looser_bound(a, x.high.value(), x.scale(), z.high.value(), z.scale())
 }
 
@@ -95,7 +90,6 @@ proof fn rounds_as_both_ends_do(x: Interval, a: Ratio, whole: Int) {
 
   claim a.rounds_to(whole)
 
-  prove x.scale() == 2 * half
   looser_bound(a, x.low.value(), x.scale(), 2 * whole - 1, 2)
   looser_bound(a, x.high.value(), x.scale(), 2 * whole + 1, 2)
 }

@@ -32,24 +32,16 @@ proof fn sine_terms_halve(top: Int, bottom: Int) {
   angle = exact.sine_terms(top, bottom).z
   looser_bound(angle, 1746 * top, 100_000 * bottom, 173, 100)
   bounds_of_product(angle, angle, 173, 100, 173, 100)
-  looser_bound(angle.product(angle), 173 * 173, 100 * 100, 6, 2)
 }
 
 proof fn odd_powers_halve(z: Ratio) {
   require z.at_most(1, 3)
   claim keep_halving(exact.odd_powers(z))
-
-  bounds_of_product(z, z, 1, 3, 1, 3)
-  looser_bound(z.product(z), 1, 9, 1, 2)
 }
 
 proof fn bound_of_part(a: Ratio, bound: Int, scale: Int, divisor: Int, least_divisor: Int) {
   require bound >= 0, scale > 0, 1 <= least_divisor <= divisor, a.at_most(bound, scale)
   claim a.over(divisor).at_most(bound, scale * least_divisor)
-
-  prove fraction(1, divisor).at_most(1, least_divisor)
-
-  bounds_of_product(a, fraction(1, divisor), bound, scale, 1, least_divisor)
 }
 
 proof fn next_power_is_halved(terms: Terms, k: Int, bound: Int, scale: Int) {
@@ -61,7 +53,6 @@ proof fn next_power_is_halved(terms: Terms, k: Int, bound: Int, scale: Int) {
     bounds_of_product(terms.power(k), square, bound, scale, 6, 2)
     divisor = 2 * (k + 1) * (2 * (k + 1) + 1)
     bound_of_part(terms.power(k).product(square), bound * 6, scale * 2, divisor, 6)
-    looser_bound(terms.power(k + 1), bound * 6, scale * 2 * 6, bound, 2 * scale)
   } else {
     bounds_of_product(terms.power(k), square, bound, scale, 1, 2)
   }
@@ -84,17 +75,11 @@ proof fn rest_is_small(
   claim terms.every_other(from, count).at_most(sum + 2 * next, scale)
 
   so_far = terms.every_other(from, k)
-  if k == count {
-    looser_bound(so_far, sum, scale, sum + 2 * next, scale)
-  } else {
+  if k < count {
     bound_of_part(terms.power(k), next, scale, 2 * k + 1, 1)
     bounds_of_sum(so_far, terms.term(k), sum, next, scale)
-    looser_bound(so_far, sum, scale, sum + next, scale)
-    looser_bound(terms.every_other(from, k + 1), sum + next, scale, 2 * (sum + next), 2 * scale)
     next_power_is_halved(terms, k, next, scale)
     rest_is_small(terms, from, k + 1, count, 2 * (sum + next), next, 2 * scale)
-    whole = terms.every_other(from, count)
-    looser_bound(whole, 2 * (sum + next) + 2 * next, 2 * scale, sum + 2 * next, scale)
   }
 }
 
@@ -103,11 +88,7 @@ proof fn sums_only_grow(terms: Terms, from: Int, k: Int, count: Int, sum: Int, s
   decreases count - k
   claim terms.every_other(from, count).at_least(sum, scale)
 
-  if k < count {
-    prove terms.term(k).at_least(0, scale)
-    bounds_of_sum(terms.every_other(from, k), terms.term(k), sum, 0, scale)
-    sums_only_grow(terms, from, k + 1, count, sum, scale)
-  }
+  if k < count { sums_only_grow(terms, from, k + 1, count, sum, scale) }
 }
 
 proof fn rest_is_held(

@@ -1,27 +1,6 @@
 // Why the bend that a section is given makes its stated error true.
 part of spacing
 
-import big
-
-proof fn ends_are_on_steps(section: Section) {
-  require section.from % (section.to - section.from) == 0
-  claim section.from % section.step == 0 and section.to % section.step == 0
-
-  Section { from, to, step, .. } = section
-  (lengths, steps) = (from / (to - from), (to - from) / step)
-  big.multiply_both_sides(lengths, to - from, steps * step)
-  big.division_is_unique(from, step, lengths * steps, 0)
-  big.division_is_unique(to, step, lengths * steps + steps, 0)
-}
-
-proof fn next_row_is_inside(x: Int, to: Int, step: Int) {
-  require step > 0, 0 <= x < to, x % step == 0, to % step == 0
-  claim x + step <= to
-
-  keeps_order(x / step, to / step, step)
-  keeps_order(x / step + 1, to / step, step)
-}
-
 proof fn bound_allows_for_bend(section: Section, curve: Curve, places: Places) {
   spec curvature = curve.largest_derivative(2, one, section.from, section.to)
   spec largest = largest_bend(curvature, places, section.step)
@@ -37,7 +16,6 @@ proof fn bound_allows_for_bend(section: Section, curve: Curve, places: Places) {
   prove every x in from..to {
     if x % step == 0 { column.bends_within(x, fraction(bend, 1)) }
   } by {
-    next_row_is_inside(x, to, step)
     prove calculus.bend_is_bounded(curve, Spot { x, step, places, from, to })
     bends_within_more(column, x, largest, bend)
   }
@@ -86,8 +64,6 @@ proof fn bend_gives_stated_error(section: Section, curve: Curve, places: Places)
       is_answer_within(column, reader, stated_error(section.bend))
     }
   } by {
-    prove column.bends_within(reader.x, fraction(section.bend, 1))
-    prove column.gap_to_chord(reader.x, reader.past).is_within(fraction(section.bend, 1))
     answer_is_within_stated_error(section, column, reader)
   }
 }
@@ -138,7 +114,4 @@ proof fn same_error_at_scale(
   require factor > 0, parts > 0, top == a.top * factor, scale == a.bottom * factor
   claim (parts * (whole * scale - top).abs() <= error * scale)
     == (a.at_least(parts * whole - error, parts) and a.at_most(parts * whole + error, parts))
-
-  keeps_order((parts * whole - error) * a.bottom, a.top * parts, factor)
-  keeps_order((parts * whole + error) * a.bottom, a.top * parts, factor)
 }
