@@ -48,23 +48,51 @@ It writes about 100,000 pages a second, and holds only one page in memory.
   There's no floating point anywhere.
 
 ## What's proved
-- The engine's three-word sums and differences are exact.
-- When the engine rounds a value itself, the result is the nearest whole unit to every number within
-  1/65,536 of a unit of that value. That the true value is so close is only tested.
-- If two entries are correctly rounded and the curve stays within the section's bend, a reader who
-  follows the instructions is within the stated error, which is never above 1.5 units. That the
-  curve does stay within the bend is only tested.
-- A table is refused exactly when its planned page count is over the limit, and only one within the
-  limit is passed to the printer. That the printer then writes that many pages is only tested.
-- The plan for a section puts each of its rows on exactly one page.
+The prover has no real numbers, so the proofs start from three pieces of textbook mathematics:
+
+1. A logarithm or a sine is the sum of its power series. src/exact.stet defines a *true value* as
+   that sum, in exact fractions, to 2^63 terms.
+2. An eighth difference is at most step^8 times the largest eighth derivative.
+3. A curve strays from a chord by at most step^2 / 8 times its largest second derivative.
+
+The last two are in src/calculus.stet, and use the derivatives' formulas in src/curve.stet. That all
+of these are written down rightly is only tested. Given them, for both functions and 1 to 18 places:
+
+- **Every entry that's passed to the code that sets the rows is correctly rounded,** and is the one
+  for that row's x (from 1 and 2). This covers the interval arithmetic, the series' tails, the
+  three-word sums, the engine's drift, its restarting in time, and the entries that are close to
+  halfway. Turning the numbers into digits and columns is only tested.
+- **Reading between two rows stays within the section's stated error,** which is never above 1.5
+  units (from 1 and 3). That's for a reader who multiplies the difference by the exact fraction of a
+  step, rounds a half either way, and adds it to the entry, for any number of up to 12 decimal
+  places. That the printed instructions and headings say this is only tested.
+- **The plan leaves out no row.** The sections cover the range with no gap or overlap, and each row
+  is planned onto exactly one page. That the printer sets each planned row is only tested.
+- **A table is refused exactly when its planned pages are over the limit.** Only one that's within
+  the limit, and has the function and places that were asked for, is passed to the printer.
+- **The printer sends exactly the planned number of pages,** unless writing fails, and never more.
+  There's one form feed between each two, and none inside one. A page has at most 60 lines, and a
+  section's columns fit across 80 characters. That nothing but those pages reaches the output is
+  only tested.
+
+The proofs are about runs that don't panic. That none does, and that each ends, is only tested.
+
+## What's checked at run time
+Each of these stops the program, so that nothing wrong is printed:
+- A line of more than 80 characters, or prose with a control character that could break the layout.
+- A number that's too wide for its column.
+- Series values that are less precise at a restart than the drift bound assumes.
 
 ## What's only tested
-- The interval arithmetic, the series, and the bounds on derivatives and on the engine's drift. The
-  bounds rest on calculus that's explained in comments, and are compared with measured errors.
-- The printed pages. A Python script reads them as a person would, and checks entries, differences,
-  examples, page sizes, and interpolation in mid-step against its own arithmetic. It checks every
-  row up to 8 places, and a sample of pages from 9 to 18. Above 14 places, only slow/largest.py
-  follows a table to its end.
-
-At run time, each restart checks that its series values are as precise as the drift bound assumes,
-and a number that's too wide for its column stops the program rather than losing a digit.
+- **The mathematics above.** The series are compared with other calculators. In every table, the
+  eighth differences and the bend are measured at the ends of the sections.
+- **The printed rows.** Python scripts read them as a person would, and use their own arithmetic.
+  They check every entry and difference up to 12 places, and sampled pages from start to end up to
+  16. At 17 and 18 places they read the first 20 MB, and only slow/largest.py goes to the end.
+- **The later sections of long tables.** In every table, Stet tests write each section's first,
+  middle and last pages, and read them back. From 13 places on, they also check the entries that
+  are close to halfway in one run of the engine at each section's end.
+- **The instructions.** test/instructions.py takes the unit, the choice of row, the sign and the
+  identities from the printed words, follows them, and checks the answers.
+- **The worked examples.** Every one in every table is worked again from its printed rows.
+- **The smaller table** that a refusal offers.
