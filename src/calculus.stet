@@ -1,7 +1,7 @@
 // The theorems of calculus that the proofs take as given. Each is a condition of the claims that
 // need it, since the prover has no real numbers. curve.tests and spacing.tests measure them.
 import ./curve { Argument, Curve, Step, one }
-import ./ratio { Ratio, fraction, keeps_order, looser_bound }
+import ./ratio { Ratio, fraction }
 
 // An exact fraction that may be negative.
 pub spec data Signed { top: Int, bottom: Int } where bottom > 0

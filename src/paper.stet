@@ -36,10 +36,11 @@ pub fn Page.write_line(edit self, line: [u8]) {
 
 // For headings and other prose, whose width is checked here and not proved.
 pub fn Page.write_prose(edit self, line: Str) {
-  require line.size <= page_width and line.bytes.count(byte => byte < ' ') == 0
   proved require @lines.size < page_lines
   claim @lines.size == old @lines.size + 1
 
+  if line.size > page_width { panic("a line is too wide for the page") }
+  if line.bytes.count(byte => byte < ' ') > 0 { panic("a line has a control character") }
   @write_line(line)
 }
 

@@ -83,8 +83,3 @@ pub proof fn keeps_order(a: Int, b: Int, factor: Int) {
   claim (a <= b) == (a * factor <= b * factor)
   claim (b <= a) == (b * factor <= a * factor)
 }
-
-pub proof fn products_keep_order(a: Int, b: Int, c: Int, d: Int) {
-  require 0 <= a <= b, 0 <= c <= d
-  claim a * c <= b * d
-}

@@ -2,7 +2,7 @@
 import ./calculus { Column, Spot, chord_theorem, largest_bend }
 import ./curve { Argument, Curve, Places, Step, one }
 import ./interval { Interval }
-import ./ratio { Ratio, fraction, keeps_order }
+import ./ratio { Ratio, fraction }
 import ./reading { Bend, stated_error }
 
 part proofs/spacing
