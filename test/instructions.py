@@ -5,12 +5,13 @@ The unit, the choice of row, the sign and the identities all come from the page.
 reworded has to be taught to this reader too.
 """
 import bisect
+import itertools
 import math
 import re
 from decimal import ROUND_HALF_DOWN, ROUND_HALF_UP, Decimal
 from typing import NamedTuple
 
-from reader import HEADING, read_pages, read_rows, start, true_value
+from reader import HEADING, RANGES, read_pages, read_rows, start, true_value
 
 INSTRUCTIONS = re.compile(
     r"(?P<subject>COMMON LOGARITHMS|SINES OF DEGREES) TO (?P<places>\d+) PLACES? page 1 of \d+ "
@@ -34,6 +35,7 @@ FIND_ROW = {
     "first row whose x is not below": bisect.bisect_left,
     "first row whose x is above": bisect.bisect_right,
 }
+SIDE = re.compile(r"(-?)(log|sin|cos) (\d*x|\(.*\))(?: \+ (\d+))?")
 FUNCTIONS = {
     "log": math.log10,
     "sin": lambda x: math.sin(math.radians(x)),
@@ -56,13 +58,51 @@ def rows_on(pages):
             yield from (Row(*row, step, error) for row in read_rows(panel))
 
 
-def evaluate(formula, x):
-    """Works out one side of an identity, such as "log 10x" or "sin (90 - x)"."""
-    calls = re.sub(r"(log|sin|cos) (\d*)x", lambda call: f"{call[1]}({call[2] or 1} * x)", formula)
-    return eval(calls, {"__builtins__": {}, "x": x, **FUNCTIONS})
+class Side(NamedTuple):
+    """One side of an identity: sign * function(scale * x + shift) + added."""
+    sign: int
+    function: str
+    scale: int
+    shift: int
+    added: int
+
+    def value(self, x):
+        return self.sign * FUNCTIONS[self.function](self.scale * x + self.shift) + self.added
 
 
-def follow_instructions(function, places, pages):
+def read_side(formula):
+    """Reads a formula such as "log 10x" or "sin (90 - x)"."""
+    minus, function, argument, added = SIDE.fullmatch(formula).groups()
+    at_0, at_1 = (eval(re.sub(r"(\d)x", r"\1 * x", argument), {"x": x}) for x in (0, 1))
+    return Side(-1 if minus else 1, function, at_1 - at_0, at_0, int(added or 0))
+
+
+def bring_into_table(table, identities, wanted, argument):
+    """Uses the identities, either way round, until the table has what's wanted.
+
+    Returns (x, sign, added), where the answer is sign * the table's value at x + added.
+    """
+    first, last = RANGES[table]
+    forms = [(wanted, argument, 1, 0)]
+    for function, at, sign, added in itertools.islice(forms, 1000):
+        if function == table and first <= at <= last:
+            return at, sign, added
+        for left, right in identities + [sides[::-1] for sides in identities]:
+            if left.function != function:
+                continue
+            x = (at - left.shift) / left.scale
+            form = (
+                right.function,
+                right.scale * x + right.shift,
+                sign * left.sign * right.sign,
+                added + sign * left.sign * (right.added - left.added),
+            )
+            if form not in forms:
+                forms.append(form)
+    raise AssertionError(f"the instructions give no way to find {wanted} {argument}")
+
+
+def follow_instructions(function, places, pages, beyond_the_table):
     opening = " ".join(pages[0].partition("\nSection ")[0].split())
     said = INSTRUCTIONS.fullmatch(opening)
     assert said, opening
@@ -71,21 +111,35 @@ def follow_instructions(function, places, pages):
 
     rows = list(rows_on(pages))
     xs = [row.x for row in rows]
-    between = [row.x + row.step * part / 100 for row in rows[:-1] for part in (1, 50, 99)]
-    for x in xs + between:
+
+    def look_up(x):
+        """Yields an answer and its stated error, for each way of rounding a half."""
         row = rows[FIND_ROW[said["row"]](xs, x)]
         fraction = (x - row.x) / row.step
         assert 0 <= fraction < 1, f"{x} isn't a fraction of a step past {row.x}"
         product = row.difference * fraction if fraction else fraction
-        truth = true_value(function, x)
         for halves in (ROUND_HALF_UP, ROUND_HALF_DOWN):
-            answer = row.entry + sign * product.quantize(1, halves) * unit
-            assert abs(answer - truth) <= row.error * unit, (function, places, x)
+            yield row.entry + sign * product.quantize(1, halves) * unit, row.error * unit
 
-    for identity in said["identities"].split(" and "):
-        left, right = identity.split(" = ")
+    between = [row.x + row.step * part / 100 for row in rows[:-1] for part in (1, 50, 99)]
+    for x in xs + between:
+        truth = true_value(function, x)
+        for answer, error in look_up(x):
+            assert abs(answer - truth) <= error, (function, places, x)
+
+    identities = [
+        [read_side(side) for side in identity.split(" = ")]
+        for identity in said["identities"].split(" and ")
+    ]
+    for left, right in identities:
         for x in (0.3, 2, 37, 140):
-            assert math.isclose(evaluate(left, x), evaluate(right, x)), identity
+            assert math.isclose(left.value(x), right.value(x)), (left, right)
+
+    for wanted, argument in beyond_the_table:
+        x, times, added = bring_into_table(function, identities, wanted, argument)
+        truth = Decimal(FUNCTIONS[wanted](float(argument)))
+        for answer, error in look_up(x):
+            assert abs(times * answer + added - truth) <= error, (places, wanted, argument)
 
 
 def first_page(function, places):
@@ -95,6 +149,9 @@ def first_page(function, places):
 
 for function in ["log", "sin"]:
     for places in range(1, 7):
-        follow_instructions(function, places, read_pages(function, places))
+        follow_instructions(function, places, read_pages(function, places), [])
     for places in range(7, 19):
-        follow_instructions(function, places, [first_page(function, places)])
+        follow_instructions(function, places, [first_page(function, places)], [])
+
+# An obtuse angle's cosine, as in solving a triangle.
+follow_instructions("sin", 4, read_pages("sin", 4), [("cos", Decimal(120))])
