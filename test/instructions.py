@@ -42,6 +42,21 @@ FUNCTIONS = {
     "cos": lambda x: math.cos(math.radians(x)),
 }
 
+# What a reader may ask of each table: numbers of any size, and two turns in either direction.
+ANY_ARGUMENT = {
+    "log": [
+        ("log", Decimal(digits).scaleb(power))
+        for digits in ("1", "1.0007", "3.14159", "9.9993")
+        for power in range(-12, 13)
+    ],
+    "sin": [
+        (function, degrees + Decimal(past))
+        for function in ("sin", "cos")
+        for degrees in range(-720, 721, 15)
+        for past in ("-0.013", "0", "6.283")
+    ],
+}
+
 
 class Row(NamedTuple):
     x: Decimal
@@ -149,7 +164,7 @@ def first_page(function, places):
 
 for function in ["log", "sin"]:
     for places in range(1, 7):
-        follow_instructions(function, places, read_pages(function, places), [])
+        follow_instructions(function, places, read_pages(function, places), ANY_ARGUMENT[function])
     for places in range(7, 19):
         follow_instructions(function, places, [first_page(function, places)], [])
 
