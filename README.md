@@ -93,6 +93,7 @@ Each of these stops the program, so that nothing wrong is printed:
   middle and last pages, and read them back. From 13 places on, they also check the entries that
   are close to halfway in one run of the engine at each section's end.
 - **The instructions.** test/instructions.py takes the unit, the choice of row, the sign and the
-  identities from the printed words, follows them, and checks the answers.
+  identities from the printed words, follows them, and checks the answers. That includes sines and
+  cosines from -720 to 720 degrees, and logarithms of very large and very small numbers.
 - **The worked examples.** Every one in every table is worked again from its printed rows.
 - **The smaller table** that a refusal offers.

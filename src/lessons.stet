@@ -21,7 +21,7 @@ pub const instruction_lines = 13
 pub fn instructions(curve: Curve, places: Places) -> [Text; instruction_lines] {
   beyond_the_table = match curve {
     :log => "For other numbers, move the point: log 10x = log x + 1."
-    :sin => "For other angles, use sin (180 - x) = sin x and cos x = sin (90 - x)."
+    :sin => "Other angles: sin (180 - x) = sin x, sin (-x) = -sin x, cos x = sin (90 - x)."
   }
 
   [

@@ -41,5 +41,5 @@ test "the instructions, word for word" {
     "For other numbers, move the point: log 10x = log x + 1.",
   ]
   expect instructions(:sin, 5).last()
-    == "For other angles, use sin (180 - x) = sin x and cos x = sin (90 - x)."
+    == "Other angles: sin (180 - x) = sin x, sin (-x) = -sin x, cos x = sin (90 - x)."
 }

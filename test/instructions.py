@@ -26,7 +26,7 @@ INSTRUCTIONS = re.compile(
     r"4\. (?P<verb>Add|Subtract) that many units (?:to|from) the row's entry\. "
     r"Your answer is then within the error stated for the section, which counts the bend of the "
     r"curve, the rounding of the entries and your rounding in step 3\. "
-    r"For other (?:numbers, move the point:|angles, use) (?P<identities>.*)\."
+    r"(?:For other numbers, move the point|Other angles): (?P<identities>.*)\."
 )
 SUBJECTS = {"COMMON LOGARITHMS": "log", "SINES OF DEGREES": "sin"}
 FIND_ROW = {
@@ -144,7 +144,7 @@ def follow_instructions(function, places, pages, beyond_the_table):
 
     identities = [
         [read_side(side) for side in identity.split(" = ")]
-        for identity in said["identities"].split(" and ")
+        for identity in said["identities"].split(", ")
     ]
     for left, right in identities:
         for x in (0.3, 2, 37, 140):
