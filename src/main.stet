@@ -3,7 +3,7 @@ import cli
 import io
 import system
 import ./curve { Curve, Places }
-import ./design { TooLong, within_limit }
+import ./design { Design, TooLong, within_limit }
 import ./printer
 
 // Prints a correctly rounded table for hand use. FUNCTION is log, for common logarithms of 1 to 10,
@@ -31,6 +31,10 @@ fn main() -> u8 {
 }
 
 fn print_table(options: Options) {
+  // A table that fits the organizer's own limit is never refused, and is printed once.
+  spec fits = Design(options.function, options.places).pages <= options.pages
+  claim (fails TooLong { .. }) == not fits
+  claim if succeeds { printer.print.calls.size == 1 }
   claim before printer.print(table, _) { table.pages <= options.pages }
   claim before printer.print(table, _) {
     table.curve == options.function and table.places == options.places
