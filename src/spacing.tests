@@ -1,3 +1,4 @@
+import math { pi }
 import ./curve { max_places }
 
 test "five-place logarithms" {
@@ -41,5 +42,32 @@ test "in every table, the real bend at each section's ends is within the stated 
   for section in sections(curve, places) {
     expect measured_bend(curve, places, section.from, section.step) <= section.bend
     expect measured_bend(curve, places, section.to - section.step, section.step) <= section.bend
+  }
+}
+
+// The rule for spacing, in floating point: step^2 / 8 times the largest second derivative over the
+// tenth or the degree that starts at `from`, in units of the last place.
+fn modeled_bend(curve: Curve, places: Places, from: Argument, step: Int) -> F64 {
+  x = F64(from) / F64(one)
+  curvature = match curve {
+    :log => 1.0 / (x * x * F64(10).ln())
+    :sin => (pi / 180.0).powi(2) * (x + 1.0).to_radians().sin()
+  }
+
+  (F64(step) / F64(one)).powi(2) / 8.0 * curvature * F64(10).powi(places)
+}
+
+// Rows that are too close are still accurate, but they'd get a table refused that should fit.
+test "in every table, each tenth or degree has the widest round step that its bend allows" {
+  (curve, places) = (each(Curve.all), each(1..=max_places))
+  steps = List.filled_by(13, k => Int(10).pow(k)).flat_map(power => [power, 2 * power, 5 * power])
+  for section in sections(curve, places) {
+    for from in section.from..section.to by curve.widest_step {
+      widest = steps.last_where(step => {
+        step <= curve.widest_step and modeled_bend(curve, places, from, step) <= 0.5
+      })
+
+      expect widest == section.step
+    }
   }
 }
