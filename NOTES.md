@@ -11,6 +11,10 @@
   long tables much shorter, but are harder to teach.
 - **How many places?** The spec gives no limit, but an entry is one machine word, so the command
   takes 1 to 18. At 18 places a table already has millions of pages.
+- **How many lines does the society's printer take?** A full page here is 60 lines and then a form
+  feed. A printer that takes fewer, or that ejects the sheet itself after line 60, would use two
+  sheets for it, and so pass the page limit. Shorter pages would avoid that, but make the
+  tables longer.
 
 ## Rules that must always hold
 1. Every entry that I read is the true value, correctly rounded.

@@ -29,6 +29,7 @@ A table that won't fit is refused, and nothing is printed:
     tablemaker: log to 7 places won't fit: it needs 27 pages, and the limit is 12. A table to 6 places fits, in 10 pages.
 
 The exit code is 1 for that, 2 for a wrong command line, and 3 if the output couldn't be written.
+A closed pipe, as with `| head`, ends it quietly with 141.
 
 | Places | 3 | 4 | 5 | 6 | 7 | 8 | 10 | 14 | 18 |
 |-|-:|-:|-:|-:|-:|-:|-:|-:|-:|
@@ -38,9 +39,10 @@ The exit code is 1 for that, 2 for a wrong command line, and 3 if the output cou
 It writes about 100,000 pages a second, and holds only one page in memory.
 
 ## How it works
-- **Spacing** (src/spacing.stet). Each section has the widest round step at which the curve stays
-  within half a unit of the last place from the straight line between rows. Its stated error is that
-  bend, plus half a unit for the entries' rounding and half a unit for the reader's.
+- **Spacing** (src/spacing.stet). Each section has the widest round step at which a bound on the
+  curve's bend, its distance from the straight line between rows, is within half a unit of the last
+  place. Its stated error is that bound, plus half a unit for the entries' rounding and half a unit
+  for the reader's.
 - **Entries** (src/engine.stet). A difference engine adds seven orders of 192-bit differences. It
   restarts from the series before its error bound passes 1/65,536 of a unit. An entry that's that
   close to halfway comes from the series instead, with as many bits as it takes.
@@ -55,8 +57,11 @@ The prover has no real numbers, so the proofs start from three pieces of textboo
 2. An eighth difference is at most step^8 times the largest eighth derivative.
 3. A curve strays from a chord by at most step^2 / 8 times its largest second derivative.
 
-The last two are in src/calculus.stet, and use the derivatives' formulas in src/curve.stet. That all
-of these are written down rightly is only tested. Given them, for both functions and 1 to 18 places:
+The last two are in src/calculus.stet, and use the derivatives' formulas in src/curve.stet. The
+series and those formulas are only tested. How the two theorems are written down is checked only by
+reading: if one were wrong, the proofs that rest on it would still pass, and mean nothing.
+
+Given all three, for both functions and 1 to 18 places:
 
 - **Every entry that's passed to the code that sets the rows is correctly rounded,** and is the one
   for that row's x (from 1 and 2). This covers the interval arithmetic, the series' tails, the
@@ -65,7 +70,8 @@ of these are written down rightly is only tested. Given them, for both functions
 - **Reading between two rows stays within the section's stated error,** which is never above 1.5
   units (from 1 and 3). That's for a reader who multiplies the difference by the exact fraction of a
   step, rounds a half either way, and adds it to the entry, for any number of up to 12 decimal
-  places. That the printed instructions and headings say this is only tested.
+  places. Longer numbers, which the finest tables call for, are only tested. So is that the printed
+  instructions and headings say this.
 - **The plan leaves out no row.** The sections cover the range with no gap or overlap, and each row
   is planned onto exactly one page. That the printer sets each planned row is only tested.
 - **A table is refused exactly when its planned pages are over the limit.** Only one that's within
@@ -84,8 +90,11 @@ Each of these stops the program, so that nothing wrong is printed:
 - Series values that are less precise at a restart than the drift bound assumes.
 
 ## What's only tested
-- **The mathematics above.** The series are compared with other calculators. In every table, the
-  eighth differences and the bend are measured at the ends of the sections.
+- **The series and the bounds.** The series are compared with other calculators. In every table, the
+  eighth differences and the bend are measured at the ends of the sections, against the program's
+  bounds.
+- **That rows are no closer than they need to be,** so that a table is planned no longer than its
+  bend requires. Every table's steps are compared with a model in floating point.
 - **The printed rows.** Python scripts read them as a person would, and use their own arithmetic.
   They check every entry and difference up to 12 places, and sampled pages from start to end up to
   16. At 17 and 18 places they read the first 20 MB, and only slow/largest.py goes to the end.

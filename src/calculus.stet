@@ -1,5 +1,7 @@
 // The theorems of calculus that the proofs take as given. Each is a condition of the claims that
-// need it, since the prover has no real numbers. curve.tests and spacing.tests measure them.
+// need it, since the prover has no real numbers. curve.tests and spacing.tests measure the bounds
+// that come from them, but nothing runs these statements. Read any change with care: a false one
+// would make those claims say nothing, and no test would fail.
 import ./curve { Argument, Curve, Step, one }
 import ./ratio { Ratio, fraction }
 
