@@ -1,31 +1,29 @@
 # Notes
 
 ## Open questions about the spec
-- **How accurate is "that accuracy"?** The spec has the organizer choose only the places. Here a
-  table of N places keeps the error from the curve's bend within half a unit of the last place.
-  With the rounding of the entries and of the reader's own product, no section states more than
-  1.5 units.
-- **Which logarithm, and which angles?** Common logarithms of 1 to 10, and sines of 0 to 90 decimal
-  degrees, since every other value follows from those.
-- **Which interpolation?** Straight-line, with first differences. Second differences would make
-  long tables much shorter, but are harder to teach.
-- **How many places?** The spec gives no limit, but an entry is one machine word, so the command
-  takes 1 to 18. At 18 places a table already has millions of pages.
-- **How many lines does the society's printer take?** A full page here is 60 lines and then a form
-  feed. A printer that takes fewer, or that ejects the sheet itself after line 60, would use two
-  sheets for it, and so pass the page limit. Shorter pages would avoid that, but make the
-  tables longer.
+None.
 
 ## Rules that must always hold
 1. Every entry that I read is the true value, correctly rounded.
 2. When I read between rows as instructed, my answer is within the error that its section states.
-3. I never get more pages than I allowed. If the table won't fit, I'm told so and nothing is printed.
+3. I never get more pages than I allowed, or a page over 80 characters by 60 lines, with or without
+   `--backwards`. If the table won't fit, I'm told so and nothing is printed.
 4. Every number in the range has a row to start from: no row is missing or printed twice.
 5. What's on the page reads back as what was computed: shared digits give the right entry, and each
    difference leads to the next entry.
-6. If I follow a worked example with the printed rows, I get its answer.
+6. If I follow a worked example with the printed rows, I get its answer. A backward example's true x
+   is correctly rounded.
+7. When I read an exact value backwards as instructed, rounding a half either way, the true x is
+   within the error listed for the x that I found. That includes section edges, repeated entries and
+   the top of the sine table. An x at which two lines of the list meet is within both errors.
 
 ## Other rules
+- No section states an error of more than 1.5 units of the last place: at most half a unit each for
+  the curve's bend, the rounding of the entries and the rounding of the reader's product.
+- The tables are of common logarithms of 1 to 10, and sines of 0 to 90 decimal degrees.
+- Reading between rows is along a straight line, with first differences.
+- A table has 1 to 18 places.
+- A full page is 60 lines, and a form feed parts it from the next.
 - Steps are 1, 2 or 5 times a power of ten, and at most 0.1 or one degree. They change only at
   tenths or whole degrees.
 - The instructions say how to bring any positive number, or the sine or cosine of any angle, into
@@ -34,3 +32,20 @@
 - The row at which two sections meet is printed once, in the later one.
 - An entry is printed in full at the top of each group of ten rows, and where its shared digits change.
 - A worked example rounds halves up. The stated error holds whichever way a reader rounds them.
+
+### With `--backwards`
+- Sections, steps and rows are the same. The pages gain instructions, a list of errors in x and a
+  second example in each section, and those lines count toward the page limit.
+- The reader has a value from 0 to 1, with the table's places. They take the last row whose entry
+  isn't above it, even where entries repeat, divide the units past that entry by d, round to as many
+  places as d has digits, and add that fraction of a step. At the closing row they add nothing.
+- Two lines of the instructions cover other logs, or negative sines and cosines.
+- The list cuts the range at every tenth or whole degree. A piece's error is the smallest w, of 1, 2
+  or 5 times a power of ten, over which the true curve rises by at least the largest error that any
+  section states. The rise is from the piece's upper end to w beyond it, or over the table's last w
+  if that would pass its end. Neighbouring pieces with the same error share a line.
+- The second example reads the first one's answer backwards, so it may start from another row. Its
+  fraction keeps all its places, the x found has those plus the step's, and the true x has two more.
+  Its three numbers line up by its own longest label. Both examples stay with the section's first rows.
+- A refusal gives the pages needed with the new lines, and offers the most places that fit with them,
+  if any do. If the places asked for would fit without the option, its last sentence says so.
