@@ -9,13 +9,20 @@ import ./series { Series }
 pub const max_places = 18
 pub type Places = Int where 1 <= it <= max_places
 
-// Arguments are counted in trillionths, which is finer than any row or worked example needs.
+// Arguments are counted in trillionths, which is finer than any row or forward example needs.
 pub const argument_places = 12
 pub const one = 1_000_000_000_000
 
 // This reaches past both tables' ends, since differences look a few rows ahead.
 pub type Argument = Int where 0 <= it <= 99 * one
 pub type Step = Int where 1 <= it <= one
+
+// An x that's found from its value can have 21 places, so it's counted in trillionths of those.
+pub const fine_places = 2 * argument_places
+pub const fine_one: i128 = 1_000_000_000_000_000_000_000_000
+pub type Fine = i128 where 0 <= it <= 99 * fine_one
+
+pub fn fine(x: Argument) -> Fine { i128(x) * one }
 
 pub table Curve | first: Argument | last: Argument | widest_step: Step {
   log           | one             | 10 * one       | one / 10
@@ -25,9 +32,15 @@ pub table Curve | first: Argument | last: Argument | widest_step: Step {
 pub spec fn Curve.true_value(self, x: Int) -> Ratio {
   opaque
 
+  @true_fine_value(x * one)
+}
+
+pub spec fn Curve.true_fine_value(self, x: Int) -> Ratio {
+  opaque
+
   match self {
-    :log => exact.log(x, one, 0)
-    :sin => exact.sine(x, one)
+    :log => exact.log(x, fine_one, 0)
+    :sin => exact.sine(x, fine_one)
   }
 }
 
@@ -47,12 +60,24 @@ pub fn Curve.value(self, x: Argument) -> Interval {
   @value_by(standard_series, x)
 }
 
+pub fn Curve.fine_value(self, x: Fine) -> Interval {
+  claim result.holds(@true_fine_value(x))
+
+  @fine_value_by(standard_series, x)
+}
+
 fn Curve.value_by(self, series: Series, x: Argument) -> Interval {
   claim result.holds(@true_value(x))
 
+  @fine_value_by(series, fine(x))
+}
+
+fn Curve.fine_value_by(self, series: Series, x: Fine) -> Interval {
+  claim result.holds(@true_fine_value(x))
+
   match self {
-    :log => series.log(x, one)
-    :sin => series.sine(x, one)
+    :log => series.log(x, fine_one)
+    :sin => series.sine(x, fine_one)
   }
 }
 

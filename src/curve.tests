@@ -10,6 +10,14 @@ test "matches the printed tables of old" {
   expect Curve.sin.rounded(0, 18) == natural(0)
 }
 
+// The expected digits come from mpmath.
+test "takes an x of 24 places" {
+  expect Curve.log.fine_value(9_876543210987654321098765).in_units(30).nearest()
+    == natural(994604968162151965677358425916)
+  expect Curve.sin.fine_value(76_543210987654321098765432).in_units(30).nearest()
+    == natural(972545702275096200617729545904)
+}
+
 test "adds bits until the rounding is settled" {
   curve = each(Curve.all)
   expect curve.value_by(Series.new(16), 3 * one).in_units(18).nearest() is none

@@ -1,6 +1,6 @@
 // Interval arithmetic on real numbers that aren't negative. Every operation rounds its lower end
 // down and its upper end up, so the true result always stays between them.
-import big { Nat, power }
+import big { Integer, Nat, power }
 import ./ratio {
   Ratio, bounds_of_difference, bounds_of_product, bounds_of_sum, keeps_order, looser_bound,
   fraction,
@@ -18,10 +18,11 @@ pub spec fn Interval.holds(self, a: Ratio) -> Bool {
   a.at_least(@low.value(), @scale()) and a.at_most(@high.value(), @scale())
 }
 
-pub fn natural(n: Int) -> Nat {
+pub fn natural(n: i128) -> Nat {
   claim result.value() == n
 
-  Nat.from_u64(u64(n))
+  if n < 0 { panic("a natural number isn't negative") }
+  Integer.from_i128(n).magnitude
 }
 
 fn divide_down(dividend: Nat, divisor: Nat) -> Nat {
@@ -45,7 +46,7 @@ fn shift_up(n: Nat, bits: Size) -> Nat {
   if is_exact { n.shr(bits) } else { n.shr(bits).add(natural(1)) }
 }
 
-pub fn Interval.ratio(numerator: Int, denominator: Int, bits: Size) -> Interval {
+pub fn Interval.ratio(numerator: i128, denominator: i128, bits: Size) -> Interval {
   claim result.bits == bits and result.holds(fraction(numerator, denominator))
 
   scaled = natural(numerator).shl(bits)
@@ -109,7 +110,7 @@ pub fn Interval.quotient(self, other: Interval) -> Interval {
   Interval { low, high: divide_up(@high.shl(@bits), other.low), bits: @bits }
 }
 
-pub fn Interval.times(self, factor: Int) -> Interval {
+pub fn Interval.times(self, factor: i128) -> Interval {
   claim every a: Ratio {
     if @holds(a) { result.holds(a.times(factor)) }
   } by {
@@ -119,7 +120,7 @@ pub fn Interval.times(self, factor: Int) -> Interval {
   Interval { low: @low.mul(natural(factor)), high: @high.mul(natural(factor)), bits: @bits }
 }
 
-pub fn Interval.over(self, divisor: Int) -> Interval {
+pub fn Interval.over(self, divisor: i128) -> Interval {
   require divisor > 0
   claim every a: Ratio {
     if @holds(a) { result.holds(a.over(divisor)) }

@@ -26,7 +26,7 @@ pub fn Series.new(bits: Size) -> Series {
 }
 
 // The common logarithm of numerator / denominator.
-pub fn Series.log(self, numerator: Int, denominator: Int) -> Interval {
+pub fn Series.log(self, numerator: i128, denominator: i128) -> Interval {
   require 0 < denominator <= numerator
   claim result.holds(exact.log(numerator, denominator, 0))
 
@@ -46,7 +46,7 @@ pub fn Series.log(self, numerator: Int, denominator: Int) -> Interval {
 }
 
 // The sine of numerator / denominator degrees.
-pub fn Series.sine(self, numerator: Int, denominator: Int) -> Interval {
+pub fn Series.sine(self, numerator: i128, denominator: i128) -> Interval {
   // Up to 99 degrees, each term is less than half of the one before.
   require denominator > 0, 0 <= numerator <= 99 * denominator
   claim result.holds(exact.sine(numerator, denominator))
