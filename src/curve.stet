@@ -1,5 +1,5 @@
 // The functions that a table can list, their values, and bounds on their derivatives.
-import big { Nat }
+import big { Nat, power }
 import ./exact
 import ./interval { Interval }
 import ./ratio { Ratio, fraction }
@@ -23,6 +23,16 @@ pub const fine_one: i128 = 1_000_000_000_000_000_000_000_000
 pub type Fine = i128 where 0 <= it <= 99 * fine_one
 
 pub fn fine(x: Argument) -> Fine { i128(x) * one }
+
+// The last place of an x that has this many.
+pub fn fine_unit(places: Size) -> Fine {
+  require places <= fine_places
+  claim result == power(10, fine_places - places)
+
+  var unit: Fine = 1
+  for _ in 0..fine_places - places { unit *= 10 }
+  unit
+}
 
 pub table Curve | first: Argument | last: Argument | widest_step: Step {
   log           | one             | 10 * one       | one / 10

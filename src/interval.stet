@@ -169,6 +169,17 @@ pub fn Interval.ceiling(self) -> Nat {
   shift_up(@high, @bits)
 }
 
+// Compares the value with a whole number. Returns none if the two ends disagree.
+pub fn Interval.is_at_least(self, whole: Int) -> Bool? {
+  claim every a: Ratio {
+    if @holds(a) and result is some(answer) { answer == a.at_least(whole, 1) }
+  }
+
+  scaled = natural(whole).shl(@bits)
+  if @low.compare(scaled) >= 0 { return true }
+  if @high.compare(scaled) < 0 { false } else { none }
+}
+
 // Returns the nearest whole number, or none if the two ends round differently.
 pub fn Interval.nearest(self) -> Nat? {
   require @bits > 0

@@ -30,3 +30,10 @@ test "an interval is rounded only if both ends agree" {
   expect Interval.ratio(8, 3, 12).nearest() == natural(3)
   expect Interval.ratio(1, 3, 12).plus(Interval.ratio(1, 6, 12)).nearest() is none
 }
+
+test "an interval is compared only if both ends agree" {
+  expect Interval.ratio(7, 3, 12).is_at_least(2) == true
+  expect Interval.ratio(6, 3, 12).is_at_least(2) == true
+  expect Interval.ratio(5, 3, 12).is_at_least(2) == false
+  expect Interval.ratio(1, 3, 12).times(3).is_at_least(1) is none
+}
