@@ -12,6 +12,7 @@ pub const group_rows = 10
 pub const page_head_lines = 1
 pub const panel_head_lines = 5
 pub const example_lines = 6
+pub const backward_example_lines = 5
 
 const full_height = height_within(page_lines - page_head_lines - panel_head_lines)
 

@@ -1,10 +1,12 @@
-// The prose of a table: the instructions, and each section's heading and worked example.
-import ./curve { Argument, Curve, Places }
+// The prose of a table: the instructions, and each section's heading and worked examples.
+import ./curve { Argument, Curve, Fine, Places, fine, fine_places, fine_unit }
 import ./digits { with_point }
-import ./layout { example_lines }
-import ./reading { correction, stated_error }
+import ./inverse { true_x }
+import ./layout { backward_example_lines, example_lines }
+import ./reading { correction, fraction_of_step, stated_error }
 import ./rows { argument_text, places_of }
 import ./spacing { Section }
+import ./x_errors { XError }
 
 pub fn title(curve: Curve, places: Places) -> Text {
   subject = match curve {
@@ -41,6 +43,51 @@ pub fn instructions(curve: Curve, places: Places) -> [Text; instruction_lines] {
   ]
 }
 
+// This doesn't count the list of errors.
+pub const backward_instruction_lines = 9
+
+// The lines that follow the instructions, in a table that's also read backwards.
+pub fn backward_instructions(curve: Curve, places: Places, errors: [XError]) -> List<Text> {
+  claim result.size == backward_instruction_lines + errors.size
+
+  beyond_the_table = match curve {
+    :log => [
+      "For other logs, add or subtract 1s to reach 0 to 1. Move the point of x, and of",
+      "its error, one place right for each 1 subtracted, or left for each 1 added.",
+    ]
+    :sin => [
+      "For a negative sine, change the sign of x. 180 - x has the same sine as x, and",
+      "90 - x has that value as its cosine.",
+    ]
+  }
+
+  prose: List<Text> = [
+    "",
+    "To read backwards, from a value of {places.with_noun("place", "places")} to its x:",
+    "  1. Find the last row whose entry is not above your value.",
+    "  2. Count the units from that entry to your value.",
+    "  3. Divide by the row's d, and round to as many places as d has digits.",
+    "  4. Add that fraction of a step to the row's x. If it has no d, add nothing.",
+    beyond_the_table[0],
+    beyond_the_table[1],
+    "If your value is exact, the x that you find has an error of at most:",
+  ]
+
+  prose + errors.map(error_line)
+}
+
+fn error_line(line: XError) -> Text {
+  var places = 0
+  while line.error % fine_unit(places) != 0 { places += 1 }
+  "    {fine_text(line.error, places)} for x from {shortest(line.from)} to {shortest(line.to)}"
+}
+
+fn fine_text(x: Fine, places: Size) -> Text {
+  require places <= fine_places, x % fine_unit(places) == 0
+
+  with_point("{x / fine_unit(places)}", places)
+}
+
 pub fn heading(number: Int, section: Section) -> Text {
   error = with_point("{stated_error(section.bend)}", 2)
   range = "{shortest(section.from)} to {shortest(section.to)}"
@@ -52,6 +99,19 @@ fn shortest(x: Argument) -> Text { argument_text(x, places_of(x)) }
 // Successive sections' examples lie this many hundredths of a step past their rows.
 const example_fractions = [37, 62, 85, 24]
 
+// An example reads `hundredths` of a step past this row of its section, and gets `answer`.
+data Example { row: Int, hundredths: Int, answer: Int }
+
+fn Example.new(number: Int, section: Section, entries: [Int]) -> Example {
+  require entries.size >= 2
+
+  // The fourth row usually has blank digits, so the example shows how to read those too.
+  row = min(3, entries.size - 2)
+  hundredths = example_fractions[(number - 1) % example_fractions.size]
+  added = correction(entries[row + 1] - entries[row], section.step * hundredths / 100, section.step)
+  Example { row, hundredths, answer: entries[row] + added }
+}
+
 // `entries` are those of the section's first panel, so the example's row is printed just below it.
 pub fn worked_example(
   curve: Curve,
@@ -60,32 +120,67 @@ pub fn worked_example(
   section: Section,
   entries: [Int],
 ) -> [Text; example_lines] {
-  require entries.size >= 2
-
-  // The fourth row usually has blank digits, so the example shows how to read those too.
-  row = min(3, entries.size - 2)
+  Example { row, hundredths, answer } = Example(number, section, entries)
   row_x = section.from + row * section.step
   row_name = argument_text(row_x, places_of(section.step))
-  hundredths = example_fractions[(number - 1) % example_fractions.size]
   fraction = with_point("{hundredths}", 2)
   past = section.step * hundredths / 100
   wanted = "{curve.name} {shortest(row_x + past)}"
 
   difference = entries[row + 1] - entries[row]
-  added = correction(difference, past, section.step)
+  added = answer - entries[row]
   product = "{fraction} * {difference} = {with_point("{hundredths * difference}", 2)}, rounded"
   truth = with_point(curve.rounded(row_x + past, places + 2).decimal(), places + 2)
 
-  width = max(product.size, 30) + 2
+  width = width_of_labels(product.size)
   [
     "",
     "Example: {shortest(row_x + past)} is {fraction} of a step past the row for {row_name}.",
     sum_line("that row's entry", width, with_point("{entries[row]}", places)),
     sum_line(product, width, "+{added}".pad_start(places + 2)),
-    sum_line(wanted, width, with_point("{entries[row] + added}", places)),
+    sum_line(wanted, width, with_point("{answer}", places)),
     sum_line("true value, to 2 more places", width, truth),
   ]
 }
+
+// Reads the worked example's answer backwards. Where entries repeat, that starts from a later row.
+pub fn backward_example(
+  curve: Curve,
+  places: Places,
+  number: Int,
+  section: Section,
+  entries: [Int],
+) -> [Text; backward_example_lines] {
+  value = Example(number, section, entries).answer
+  row = entries.find_last_where(entry => entry <= value) else panic("the example has a row")
+  next = entries.get(row + 1) else panic("the first panel has an entry above the example's answer")
+  (units, difference) = (value - entries[row], next - entries[row])
+  row_x = section.from + row * section.step
+  row_name = argument_text(row_x, places_of(section.step))
+
+  fraction_places = "{difference}".size
+  scale = Int(10).pow(fraction_places)
+  parts = fraction_of_step(units, difference, scale)
+  fraction = with_point("{parts}", fraction_places)
+  found = fine(row_x) + fine(section.step) * parts / scale
+  x_places = fraction_places + places_of(section.step)
+  truth = true_x(curve, places, value, x_places + 2)
+
+  // A count has no commas, as in column d. With them, the finest tables' lines wouldn't fit.
+  distance = "{units} {if units == 1 { "unit" } else { "units" }}"
+  quotient = "{units} / {difference}, rounded"
+  sum = "{row_name} + {fraction} * {shortest(section.step)}"
+  width = width_of_labels(max(quotient.size, sum.size))
+  [
+    "",
+    "Backwards: {with_point("{value}", places)} is {distance} past the row for {row_name}.",
+    sum_line(quotient, width, fraction),
+    sum_line(sum, width, fine_text(found, x_places)),
+    sum_line("true x, to 2 more places", width, fine_text(truth, x_places + 2)),
+  ]
+}
+
+fn width_of_labels(longest: Size) -> Size { max(longest, 30) + 2 }
 
 fn sum_line(label: Str, label_width: Size, number: Str) -> Text {
   "    {label.pad_end(label_width)}{number}"

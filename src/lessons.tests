@@ -1,4 +1,4 @@
-import ./curve { one }
+import ./curve { fine_one, one }
 
 const section = Section { from: 11 * one / 10, to: 21 * one / 10, step: one / 100, bend: 45 }
 
@@ -42,4 +42,58 @@ test "the instructions, word for word" {
   ]
   expect instructions(:sin, 5).last()
     == "Other angles: sin (180 - x) = sin x, sin (-x) = -sin x, cos x = sin (90 - x)."
+}
+
+test "the backward instructions end with the errors in x" {
+  errors = [
+    XError { from: one, to: 14 * one / 10, error: fine_one / 20_000 },
+    XError { from: 14 * one / 10, to: 10 * one, error: 10 * fine_one },
+  ]
+  expect backward_instructions(:log, 1, errors) == [
+    "",
+    "To read backwards, from a value of 1 place to its x:",
+    "  1. Find the last row whose entry is not above your value.",
+    "  2. Count the units from that entry to your value.",
+    "  3. Divide by the row's d, and round to as many places as d has digits.",
+    "  4. Add that fraction of a step to the row's x. If it has no d, add nothing.",
+    "For other logs, add or subtract 1s to reach 0 to 1. Move the point of x, and of",
+    "its error, one place right for each 1 subtracted, or left for each 1 added.",
+    "If your value is exact, the x that you find has an error of at most:",
+    "    0.00005 for x from 1 to 1.4",
+    "    10 for x from 1.4 to 10",
+  ]
+}
+
+test "a backward example keeps its trailing zeros" {
+  expect backward_example(:log, 5, 2, section, [4139, 4532, 4922, 5308, 5690, 6070]) == [
+    "",
+    "Backwards: 0.05545 is 237 units past the row for 1.13.",
+    "    237 / 382, rounded              0.620",
+    "    1.13 + 0.620 * 0.01             1.13620",
+    "    true x, to 2 more places        1.1361875",
+  ]
+}
+
+test "a backward example starts from the last of the entries that repeat" {
+  degrees = Section { from: 0, to: 90 * one, step: one, bend: 1 }
+  expect backward_example(:sin, 1, 1, degrees, [0, 0, 0, 1, 1, 1, 1, 1, 1, 2, 2]) == [
+    "",
+    "Backwards: 0.1 is 0 units past the row for 8.",
+    "    0 / 1, rounded                  0.0",
+    "    8 + 0.0 * 1                     8.0",
+    "    true x, to 2 more places        5.739",
+  ]
+}
+
+// The expected digits come from mpmath.
+test "a long backward example lines up by its longest label" {
+  finest = Section { from: 0, to: 3 * one, step: one / 2_000_000, bend: 50 }
+  entries = [0, 8726646260, 17453292520, 26179938780, 34906585040]
+  expect backward_example(:sin, 18, 1, finest, entries) == [
+    "",
+    "Backwards: 0.000000029408797896 is 3228859116 units past the row for 0.0000015.",
+    "    3228859116 / 8726646260, rounded      0.3700000000",
+    "    0.0000015 + 0.3700000000 * 0.0000005  0.00000168500000000",
+    "    true x, to 2 more places              0.0000016849999999940",
+  ]
 }

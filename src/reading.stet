@@ -25,6 +25,15 @@ pub fn correction(difference: Int, past: Int, step: Step) -> Int {
   Int((2 * i128(difference) * past + step) / (2 * step))
 }
 
+// Reading backwards, this is the fraction of a step for a value that's `units` past a row's entry.
+// It's counted in parts of `scale`, with halves going up.
+pub fn fraction_of_step(units: Int, difference: Int, scale: Int) -> Int {
+  require 0 <= units < difference < scale
+  claim -difference < 2 * (result * difference - units * scale) <= difference
+
+  Int((2 * i128(units) * scale + difference) / (2 * i128(difference)))
+}
+
 // If both entries are correctly rounded, and the curve stays within `bend` of the straight line,
 // then a reader's answer is within the stated error. `added` is their rounded product, and a half
 // may have gone either way.
@@ -70,3 +79,8 @@ expect correction(382, 37, 100) == 141
 expect correction(5, 1, 2) == 3
 expect correction(382, 0, 100) == 0
 expect correction(382, 100, 100) == 382
+
+expect fraction_of_step(79, 213, 1000) == 371
+expect fraction_of_step(1, 4, 10) == 3
+expect fraction_of_step(0, 1, 10) == 0
+expect fraction_of_step(8_726_646_258, 8_726_646_259, 10_000_000_000) == 9_999_999_999
