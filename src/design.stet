@@ -1,26 +1,33 @@
 // A whole table's plan: its sections, their columns and their pages.
 import ./calculus { chord_theorem }
 import ./curve { Curve, Places }
-import ./layout { Placement, Position, page_head_lines }
+import ./layout { Placement, Position, page_head_lines, page_lines }
 import ./lessons
+import ./reading { Hundredths, stated_error }
 import ./rows { RowFormat }
 import ./spacing { Section, sections }
+import ./x_errors { XError, errors_in_x }
 
 pub data Part { section: Section, format: RowFormat, placement: Placement }
 
 pub type Design {
   pub readonly curve: Curve,
   pub readonly places: Places,
+  pub readonly x_errors: List<XError>?,  // only in a table that's also read backwards
   pub readonly parts: List<Part>,
   pub readonly pages: Int,
 }
   claim every part in @parts { part.is_sound(@curve, @places) }
+  claim every part in @parts { part.placement.backwards == (@x_errors is not none) }
+  claim after_instructions(@x_errors).lines_used <= page_lines
   // The sections cover the whole range, and the pages are counted to the end of the last one.
   claim @parts.last() is some(last)
     and last.section.to == @curve.last
     and last.placement.end().page == @pages
   claim every index, part in @parts { part.section.from == x_after(@parts, index, @curve) }
-  claim every index, part in @parts { part.placement.follows(position_after(@parts, index)) }
+  claim every index, part in @parts {
+    part.placement.follows(position_after(@x_errors, @parts, index))
+  }
 
 // Its format and its placement are for its own rows, which fit their pages and keep their stated
 // error.
@@ -41,30 +48,46 @@ spec fn x_after(parts: [Part], count: Int, curve: Curve) -> Int {
   if parts.get(count - 1) is some(part) { part.section.to } else { curve.first }
 }
 
-pub spec fn position_after(parts: [Part], count: Int) -> Position {
-  if parts.get(count - 1) is some(part) { part.placement.end() } else { after_instructions }
+pub spec fn position_after(x_errors: List<XError>?, parts: [Part], count: Int) -> Position {
+  if parts.get(count - 1) is some(part) {
+    part.placement.end()
+  } else {
+    after_instructions(x_errors)
+  }
 }
 
-const after_instructions = Position {
-  page: 1,
-  lines_used: page_head_lines + lessons.instruction_lines,
+fn after_instructions(x_errors: List<XError>?) -> Position {
+  more = if x_errors is some(errors) { lessons.backward_instruction_lines + errors.size } else { 0 }
+  Position { page: 1, lines_used: page_head_lines + lessons.instruction_lines + more }
 }
 
-pub fn Design.new(curve: Curve, places: Places) -> Design {
-  claim result.curve == curve and result.places == places
+pub fn Design.new(curve: Curve, places: Places, backwards: Bool = false) -> Design {
+  claim result.is_for(curve, places, backwards)
 
   planned = sections(curve, places)
-  var position = after_instructions, parts = List<Part>()
+  x_errors = if backwards { errors_in_x(curve, places, largest_error(planned)) } else { none }
+  var position = after_instructions(x_errors), parts = List<Part>()
+  if position.lines_used > page_lines { panic("the instructions don't fit on one page") }
   for count, section in planned {
-    invariant parts.size == count and position == position_after(parts, count)
-    invariant every part in parts { part.is_sound(curve, places) }
+    invariant parts.size == count and position == position_after(x_errors, parts, count)
+    invariant every part in parts {
+      part.is_sound(curve, places) and part.placement.backwards == backwards
+    }
 
     format = RowFormat(curve, places, section)
-    placement = position.place(format.row_count(), format.columns)
+    placement = position.place(format.row_count(), format.columns, backwards)
     parts.push(Part { section, format, placement })
   }
 
-  Design { curve, places, parts, pages: position.page }
+  Design { curve, places, x_errors, parts, pages: position.page }
+}
+
+fn largest_error(planned: [Section]) -> Hundredths {
+  planned.map(section => stated_error(section.bend)).max() else panic("a table has a section")
+}
+
+pub spec fn Design.is_for(self, curve: Curve, places: Int, backwards: Bool) -> Bool {
+  @curve == curve and @places == places and (@x_errors is not none) == backwards
 }
 
 pub proof fn Design.ends_within_its_pages(self, index: Int) {
@@ -79,24 +102,34 @@ pub proof fn Design.ends_within_its_pages(self, index: Int) {
 pub data TooLong { pages_needed: Int, fallback: Design? }
 
 // Accuracy is never traded for space: a table either fits as it is, or is refused.
-pub fn within_limit(curve: Curve, places: Places, page_limit: Int) -> Design {
-  claim fails == (Design(curve, places).pages > page_limit)
+pub fn within_limit(
+  curve: Curve,
+  places: Places,
+  page_limit: Int,
+  backwards: Bool = false,
+) -> Design {
+  claim fails == (Design(curve, places, backwards).pages > page_limit)
   claim if succeeds {
-    result.pages <= page_limit and result.curve == curve and result.places == places
+    result.pages <= page_limit and result.is_for(curve, places, backwards)
   }
 
-  wanted = Design(curve, places)
+  wanted = Design(curve, places, backwards)
   if wanted.pages <= page_limit { return wanted }
-  fail TooLong { pages_needed: wanted.pages, fallback: best_below(curve, places, page_limit) }
+  fail TooLong {
+    pages_needed: wanted.pages,
+    fallback: best_below(curve, places, page_limit, backwards),
+  }
 }
 
-fn best_below(curve: Curve, places: Places, page_limit: Int) -> Design? {
+fn best_below(curve: Curve, places: Places, page_limit: Int, backwards: Bool) -> Design? {
   claim if result is some(smaller) {
-    smaller.curve == curve and smaller.places < places and smaller.pages <= page_limit
+    smaller.is_for(curve, smaller.places, backwards)
+      and smaller.places < places
+      and smaller.pages <= page_limit
   }
 
   for fewer in reverse 1..places {
-    smaller = Design(curve, fewer)
+    smaller = Design(curve, fewer, backwards)
     if smaller.pages <= page_limit { return smaller }
   }
 

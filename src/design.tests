@@ -31,3 +31,9 @@ test "at every table's length, a refusal offers the most places that fit" {
 test "three places fit on one page, with their instructions" {
   expect Design(each(Curve.all), 3).pages == 1
 }
+
+test "reading backwards changes no section, step or row" {
+  (curve, places) = (each(Curve.all), each(1..=max_places))
+  expect Design(curve, places, backwards: true).parts.map(part => part.format)
+    == Design(curve, places).parts.map(part => part.format)
+}

@@ -8,11 +8,15 @@ pub const page_lines = 60
 // A blank line follows each group of rows.
 pub const group_rows = 10
 
-// These are the lines that don't hold rows. Only a section's first panel has a worked example.
+// These are the lines that don't hold rows. Only a section's first panel has worked examples.
 pub const page_head_lines = 1
 pub const panel_head_lines = 5
 pub const example_lines = 6
 pub const backward_example_lines = 5
+
+pub fn lines_of_examples(backwards: Bool) -> Size {
+  example_lines + if backwards { backward_example_lines } else { 0 }
+}
 
 const full_height = height_within(page_lines - page_head_lines - panel_head_lines)
 
@@ -25,6 +29,7 @@ pub data Position { page: Int, lines_used: Int }
 pub data Placement {
   rows: RowCount,
   columns: ColumnCount,
+  backwards: Bool,  // whether the section has a backward example too
   first_page: Size,
   lines_above: Size,       // how many lines of the first page come before the section
   first_height: RowCount,  // how many rows a column has room for on the first page
@@ -33,11 +38,16 @@ pub data Placement {
 pub data Panel { page: Int, first_row: Int, rows: Int, height: Int }
 
 // Places a section after whatever is already on the page, and moves on to its end.
-pub fn Position.place(edit self, rows: RowCount, columns: ColumnCount) -> Placement {
-  claim result.rows == rows and result.columns == columns
+pub fn Position.place(
+  edit self,
+  rows: RowCount,
+  columns: ColumnCount,
+  backwards: Bool = false,
+) -> Placement {
+  claim result.rows == rows and result.columns == columns and result.backwards == backwards
   claim result.follows(old self) and result.fits_its_pages() and self == result.end()
 
-  opening_lines = panel_head_lines + example_lines
+  opening_lines = panel_head_lines + lines_of_examples(backwards)
   needed_lines = opening_lines + lines_for(min(balanced_height(rows, columns), group_rows))
   if @lines_used + needed_lines > page_lines {
     self = Position { page: @page + 1, lines_used: page_head_lines }
@@ -46,7 +56,15 @@ pub fn Position.place(edit self, rows: RowCount, columns: ColumnCount) -> Placem
   room = page_lines - @lines_used - opening_lines
   whole_height = balanced_height(rows, columns)
   first_height = if lines_for(whole_height) <= room { whole_height } else { height_within(room) }
-  placement = Placement { rows, columns, first_page: @page, lines_above: @lines_used, first_height }
+  placement = Placement {
+    rows,
+    columns,
+    backwards,
+    first_page: @page,
+    lines_above: @lines_used,
+    first_height,
+  }
+
   self = placement.end()
   proof panels_fit(placement)
   placement
@@ -75,7 +93,7 @@ pub fn Placement.after_panel(self, index: Int) -> Position {
   claim never panics
 
   panel = @panel(index)
-  above = if index == 0 { @lines_above + example_lines } else { page_head_lines }
+  above = if index == 0 { @lines_above + lines_of_examples(@backwards) } else { page_head_lines }
   Position { page: panel.page, lines_used: above + panel_head_lines + lines_for(panel.height) }
 }
 
@@ -120,9 +138,9 @@ pub proof fn panels_hold_every_row_once(placement: Placement, index: Int) {
 
 proof fn panels_fit(placement: Placement) {
   spec first_height = placement.first_height
+  spec opening_lines = panel_head_lines + lines_of_examples(placement.backwards)
 
-  require placement.lines_above + example_lines + panel_head_lines + lines_for(first_height)
-    <= page_lines
+  require placement.lines_above + opening_lines + lines_for(first_height) <= page_lines
   require first_height % 5 == 0
     or first_height == balanced_height(placement.rows, placement.columns)
 

@@ -17,19 +17,28 @@ test "a short section takes the last lines of a page, if there are enough" {
   expect position.place(20, 4).first_page == 2
 }
 
+test "a backward example stays with the section's first rows" {
+  var position = Position { page: 1, lines_used: 39 }
+  expect position.place(20, 4, backwards: true).first_page == 1
+  expect position == Position { page: 1, lines_used: 60 }
+  position.lines_used = 40
+  expect position.place(20, 4, backwards: true).first_page == 2
+}
+
 type FewRows = Int where 1 <= it <= 2000
 type FewColumns = Int where 1 <= it <= 8
 
-test "no page overflows or is skipped" (sections: List<(FewRows, FewColumns)>) {
+test "no page overflows or is skipped" (sections: List<(FewRows, FewColumns)>, backwards: Bool) {
+  examples = if backwards { 11 } else { 6 }
   var position = Position { page: 1, lines_used: 15 }, used: List<Int> = [15]
   for (rows, columns) in sections {
-    placement = position.place(rows, columns)
+    placement = position.place(rows, columns, backwards)
     for index in 0..placement.panel_count() {
       panel = placement.panel(index)
       if panel.page > used.size { used.push(1) }
       expect panel.page == used.size
       gaps = panel.height.ceil_div(10) - 1
-      used[panel.page - 1] += 5 + panel.height + gaps + if index == 0 { 6 } else { 0 }
+      used[panel.page - 1] += 5 + panel.height + gaps + if index == 0 { examples } else { 0 }
     }
 
     expect position == Position { page: used.size, lines_used: used[used.size - 1] }

@@ -1,4 +1,4 @@
-// tablemaker FUNCTION --places N --pages N
+// tablemaker FUNCTION --places N --pages N [--backwards]
 import cli
 import io
 import system
@@ -12,6 +12,7 @@ data Options {
   function: Curve,
   places: Places,    // decimal places in each entry
   pages: PageLimit,  // the most pages to print, instructions included
+  backwards: Bool,   // add instructions, errors and examples for finding x from its value
 }
 
 Options is cli.Cli { function as "FUNCTION" }
@@ -32,15 +33,15 @@ fn main() -> u8 {
 
 fn print_table(options: Options) {
   // A table that fits the organizer's own limit is never refused, and is printed once.
-  spec fits = Design(options.function, options.places).pages <= options.pages
+  spec fits = Design(options.function, options.places, options.backwards).pages <= options.pages
   claim (fails TooLong { .. }) == not fits
   claim if succeeds { printer.print.calls.size == 1 }
   claim before printer.print(table, _) { table.pages <= options.pages }
   claim before printer.print(table, _) {
-    table.curve == options.function and table.places == options.places
+    table.is_for(options.function, options.places, options.backwards)
   }
 
-  table = within_limit(options.function, options.places, options.pages)
+  table = within_limit(options.function, options.places, options.pages, options.backwards)
   io.with_stdout(add => printer.print(table, add))
 }
 

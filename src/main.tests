@@ -13,6 +13,32 @@ test "prints a table that fits" with scenarios {
   })
 }
 
+const log_5_backwards: Str = embed "expected/log-5-backwards.txt"
+const sin_5_backwards: Str = embed "expected/sin-5-backwards.txt"
+const sin_2_backwards: Str = embed "expected/sin-2-backwards.txt"
+const sin_1_backwards: Str = embed "expected/sin-1-backwards.txt"
+const sin_4: Str = embed "expected/sin-4.txt"
+
+test "prints the owner's sample tables, to the letter" with scenarios {
+  (arguments, pages) = each(
+    ("log --places 5 --pages 4 --backwards", log_5_backwards),
+    ("sin --places 5 --pages 4 --backwards", sin_5_backwards),
+    ("sin --places 2 --pages 9 --backwards", sin_2_backwards),
+    ("sin --places 1 --pages 2 --backwards", sin_1_backwards),
+    ("sin --places 4 --pages 1", sin_4),
+  )
+  with_tool(() => {
+    expect run_command(arguments) == CommandResult { exit_code: 0, stdout: pages }
+  })
+}
+
+test "the help describes --backwards" with scenarios {
+  with_tool(() => {
+    help = run_command("--help").stdout
+    expect help.contains("--backwards") and help.contains("finding x from its value")
+  })
+}
+
 test "says when a table won't fit, and prints none of it" with scenarios {
   with_tool(() => {
     expect run_command("log --places 7 --pages 12") == CommandResult {

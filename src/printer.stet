@@ -19,9 +19,12 @@ pub fn print<E>(design: Design, add: fn([u8]) fails E) {
   var page = Page(), page_number = 1
   start_page(edit page, title, page_number, design.pages)
   page.write_paragraph(lessons.instructions(design.curve, design.places))
+  if design.x_errors is some(errors) {
+    page.write_paragraph(lessons.backward_instructions(design.curve, design.places, errors))
+  }
 
   for index, part in design.parts {
-    spec start = position_after(design.parts, index)
+    spec start = position_after(design.x_errors, design.parts, index)
 
     invariant page_number == start.page and page.lines.size == start.lines_used
     invariant send_page.calls.size == page_number - 1
@@ -31,7 +34,7 @@ pub fn print<E>(design: Design, add: fn([u8]) fails E) {
     var source = PanelEntries(part.format)
     for panel_index in 0..part.placement.panel_count() {
       spec reached = if panel_index == 0 {
-        position_after(design.parts, index)
+        position_after(design.x_errors, design.parts, index)
       } else {
         part.placement.after_panel(panel_index - 1)
       }
@@ -109,8 +112,13 @@ fn write_panel(
   page.write_line("")
   page.write_prose(heading)
   if index == 0 {
-    example = lessons.worked_example(format.curve, format.places, section_number, section, entries)
-    page.write_paragraph(example)
+    (curve, places) = (format.curve, format.places)
+    page.write_paragraph(lessons.worked_example(curve, places, section_number, section, entries))
+    if placement.backwards {
+      page.write_paragraph(
+        lessons.backward_example(curve, places, section_number, section, entries)
+      )
+    }
   }
 
   page.write_line("")

@@ -76,7 +76,7 @@ test "reading between any two rows stays within the stated error" {
 }
 
 test "prints as many pages as were designed, and each fits the paper" {
-  design = Design(each(Curve.all), each(1..=8))
+  design = Design(each(Curve.all), each(1..=8), backwards: each(false, true))
   text = printed(design)
   pages = text.split(form_feed).list()
   expect pages.size == design.pages
