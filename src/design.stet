@@ -98,8 +98,9 @@ pub proof fn Design.ends_within_its_pages(self, index: Int) {
   if index + 1 < @parts.size { @ends_within_its_pages(index + 1) }
 }
 
-// `fallback` is the most accurate smaller table that does fit.
-pub data TooLong { pages_needed: Int, fallback: Design? }
+// `fallback` is the most accurate smaller table that does fit. `forwards_only` has the places that
+// were asked for, if it's only the lines for reading backwards that don't fit.
+pub data TooLong { pages_needed: Int, fallback: Design?, forwards_only: Design? }
 
 // Accuracy is never traded for space: a table either fits as it is, or is refused.
 pub fn within_limit(
@@ -118,7 +119,12 @@ pub fn within_limit(
   fail TooLong {
     pages_needed: wanted.pages,
     fallback: best_below(curve, places, page_limit, backwards),
+    forwards_only: if backwards { if_it_fits(Design(curve, places), page_limit) } else { none },
   }
+}
+
+fn if_it_fits(take design: Design, page_limit: Int) -> Design? {
+  if design.pages <= page_limit { design } else { none }
 }
 
 fn best_below(curve: Curve, places: Places, page_limit: Int, backwards: Bool) -> Design? {

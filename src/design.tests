@@ -2,9 +2,10 @@ import ./curve { max_places }
 
 test "every table fits a limit of its own length, and no less" {
   (curve, places) = (each(Curve.all), each(1..=max_places))
-  pages = Design(curve, places).pages
-  expect within_limit(curve, places, pages).pages == pages
-  expect within_limit(curve, places, pages - 1) fails TooLong { .. }
+  backwards = each(false, true)
+  pages = Design(curve, places, backwards).pages
+  expect within_limit(curve, places, pages, backwards).pages == pages
+  expect within_limit(curve, places, pages - 1, backwards) fails TooLong { .. }
 }
 
 test "a refusal names the most places that do fit" {
@@ -19,13 +20,22 @@ test "a refusal names the most places that do fit" {
 }
 
 test "at every table's length, a refusal offers the most places that fit" {
-  curve = each(Curve.all)
-  lengths = List.filled_by(max_places - 1, k => Design(curve, k + 1).pages)
+  (curve, backwards) = (each(Curve.all), each(false, true))
+  lengths = List.filled_by(max_places - 1, k => Design(curve, k + 1, backwards).pages)
   for limit in lengths {
     var offered: Int? = none
-    _ = within_limit(curve, max_places, limit) catch refusal { offered = refusal.fallback?.places }
+    _ = within_limit(curve, max_places, limit, backwards) catch refusal {
+      offered = refusal.fallback?.places
+    }
+
     expect offered == lengths.find_last_where(pages => pages <= limit).map(k => k + 1)
   }
+}
+
+// Otherwise a refusal, which only offers fewer places, could miss a table that fits.
+test "more places never take fewer pages" {
+  (curve, backwards) = (each(Curve.all), each(false, true))
+  expect List.filled_by(max_places, k => Design(curve, k + 1, backwards).pages).is_sorted()
 }
 
 test "three places fit on one page, with their instructions" {

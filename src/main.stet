@@ -46,10 +46,15 @@ fn print_table(options: Options) {
 }
 
 fn explain(options: Options, refusal: TooLong) -> Text {
-  problem = "{options.function.name} to {places_text(options.places)} won't fit: it needs "
+  var message = "{options.function.name} to {places_text(options.places)} won't fit: it needs "
     + "{pages_text(refusal.pages_needed)}, and the limit is {options.pages.with_commas()}."
-  smaller = refusal.fallback else return problem
-  "{problem} A table to {places_text(smaller.places)} fits, in {pages_text(smaller.pages)}."
+  if refusal.fallback is some(smaller) { message.add(" A {offer(smaller)}") }
+  if refusal.forwards_only is some(plain) { message.add(" Without --backwards, a {offer(plain)}") }
+  message
+}
+
+fn offer(table: Design) -> Text {
+  "table to {places_text(table.places)} fits, in {pages_text(table.pages)}."
 }
 
 fn places_text(places: Int) -> Text { places.with_noun("place", "places") }

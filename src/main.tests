@@ -49,6 +49,31 @@ test "says when a table won't fit, and prints none of it" with scenarios {
   })
 }
 
+test "a refusal counts the backward lines, and says if the table fits without them" with scenarios {
+  (arguments, message) = each(
+    (
+      "sin --places 5 --pages 3",
+      "sin to 5 places won't fit: it needs 4 pages, and the limit is 3. A table to 4 places fits, in 2 pages. Without --backwards, a table to 5 places fits, in 3 pages.",
+    ),
+    (
+      "log --places 3 --pages 1",
+      "log to 3 places won't fit: it needs 2 pages, and the limit is 1. Without --backwards, a table to 3 places fits, in 1 page.",
+    ),
+    (
+      "log --places 18 --pages 7480002",
+      "log to 18 places won't fit: it needs 23,400,003 pages, and the limit is 7,480,002. A table to 16 places fits, in 1,660,003 pages.",
+    ),
+    (
+      "log --places 5 --pages 1",
+      "log to 5 places won't fit: it needs 4 pages, and the limit is 1.",
+    ),
+  )
+  with_tool(() => {
+    expect run_command("{arguments} --backwards")
+      == CommandResult { exit_code: 1, stderr: "tablemaker: {message}\n" }
+  })
+}
+
 test "refuses a wrong command line" with scenarios {
   arguments = each(
     "tan --places 4 --pages 1",
