@@ -11,5 +11,6 @@ from reader import check_sample
 
 for function in ["log", "sin"]:
     for places in range(15, 19):
-        check_sample(function, places, interval=50)
+        for backwards in [False, True]:
+            check_sample(function, places, interval=50, backwards=backwards)
         print(f"{function} to {places} places passed", flush=True)

@@ -1,5 +1,5 @@
 // These tests read the printed pages as a person would, and know nothing of how they were laid out.
-import ./curve { Curve, Places, max_places, one }
+import ./curve { Curve, Places, fine, fine_places, fine_unit, max_places, one }
 
 data Row { x: Int, entry: Int, difference: Int?, step: Int, error_hundredths: Int }
 
@@ -126,9 +126,47 @@ fn check_example(design: Design, text: Str, rows: [Row]) {
   expect number(lines[3][2], design.places) == row.entry + added
 }
 
+fn fine_number(text: Str) -> i128 {
+  (whole, fraction) = text.cut('.')
+  i128.parse("{whole}{(fraction else "").pad_end(fine_places, '0')}")
+}
+
+fn places_in(text: Str) -> Size { (text.cut('.').1 else "").size }
+
+// Reads the first example's answer backwards from the printed rows, and compares each figure.
+fn check_backward_example(design: Design, text: Str, rows: [Row]) {
+  (_, some(examples)) = text.cut_text("Example: ") else panic("a section opens with an example")
+  lines = examples.lines().map(line => line.words().list())
+  value = number(lines[3][2], design.places)
+  row = rows.last_where(row => row.entry <= value) else panic("the example's row is on its page")
+  difference = row.difference else panic("the example is between two rows")
+  (units, digits) = (value - row.entry, "{difference}".size)
+  expect units < difference
+  expect lines[6][0] == "Backwards:" and lines[6][1] == lines[3][2] and lines[6][3] == "{units}"
+  expect number(lines[6][9].trim_suffix("."), 12) == row.x
+  expect lines[7][0] == "{units}" and lines[7][2] == "{difference},"
+
+  scale = Int(10).pow(digits)
+  parts = units.mul_div(scale, difference, :half_up) else panic("it's below the scale")
+  (fraction, step, found, truth) = (lines[7][4], lines[8][4], lines[8][5], lines[9][6])
+  expect number(fraction, digits) == parts and places_in(fraction) == digits
+  expect number(lines[8][0], 12) == row.x
+    and lines[8][2] == fraction
+    and number(step, 12) == row.step
+  expect fine_number(found) == fine(row.x) + fine(row.step) / scale * parts
+  expect places_in(found) == digits + places_in(step) and places_in(truth) == places_in(found) + 2
+
+  half = fine_unit(places_in(truth)) / 2
+  for (offset, is_above) in [(-half, false), (half, true)] {
+    halfway = design.curve.fine_value(fine_number(truth) + offset).in_units(design.places)
+    expect halfway.is_at_least(value) == is_above
+  }
+}
+
 test "in every table, each section's first, middle and last pages read back" {
   set_time_limit(120s)
-  design = Design(each(Curve.all), each(1..=max_places))
+  backwards = each(false, true)
+  design = Design(each(Curve.all), each(1..=max_places), backwards)
   (curve, places) = (design.curve, design.places)
   for index, part in design.parts {
     last = part.placement.panel_count() - 1
@@ -138,6 +176,7 @@ test "in every table, each section's first, middle and last pages read back" {
 
       rows = read_rows(text)
       if panel_index == 0 { check_example(design, text, rows) }
+      if panel_index == 0 and backwards { check_backward_example(design, text, rows) }
       var x = part.section.from + part.placement.panel(panel_index).first_row * part.section.step
       var entry = true_value(curve, x, places)
       for row in rows {

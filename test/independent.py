@@ -3,9 +3,10 @@
 from reader import check_sample, check_whole_table
 
 for function in ["log", "sin"]:
-    for places in range(1, 9):
-        check_whole_table(function, places)
-    for places in range(9, 15):
-        check_sample(function, places, interval=20)
-    for places in range(15, 19):
-        check_sample(function, places, interval=2, chunks=20)
+    for backwards in [False, True]:
+        for places in range(1, 9):
+            check_whole_table(function, places, backwards)
+        for places in range(9, 15):
+            check_sample(function, places, interval=20, backwards=backwards)
+        for places in range(15, 19):
+            check_sample(function, places, interval=2, chunks=20, backwards=backwards)

@@ -12,6 +12,12 @@ EXAMPLE = re.compile(
     r"Example: (\S+) is (\S+) of a step past the row for (\S+)\.\n"
     r".* (\S+)\n +(\S+) \* (\d+) = (\S+), rounded +\+(\d+)\n.* (\S+)\n.* (\S+)\n"
 )
+BACKWARD_EXAMPLE = re.compile(
+    r"\n\nBackwards: (\S+) is (\d+) (units?) past the row for (\S+)\.\n"
+    r"(    \2 / (\d+), rounded +)(\S+)\n"
+    r"(    \4 \+ \7 \* (\S+) +)(\S+)\n"
+    r"(    true x, to 2 more places +)(\S+)\n\n"
+)
 
 
 def true_value(function, x):
@@ -52,7 +58,35 @@ def check_example(function, unit, step, rows, example):
     assert truth == rounded(true_value(function, x), unit / 100)
 
 
-def check_page(function, places, page):
+def places_in(number):
+    return len(number.partition(".")[2])
+
+
+def is_true_x_within(function, value, x, error):
+    first, last = RANGES[function]
+    return (x - error <= first or true_value(function, x - error) <= value) and (
+        x + error >= last or true_value(function, x + error) >= value
+    )
+
+
+def check_backward_example(function, unit, step, rows, panel):
+    printed = BACKWARD_EXAMPLE.search(panel).groups()
+    value, units, noun, row_x, label_1, d, fraction, label_2, factor, found, label_3, truth = printed
+    assert value == EXAMPLE.search(panel)[9]
+    x, entry, difference = [row for row in rows if row[1] <= Decimal(value)][-1]
+    assert entry + difference * unit > Decimal(value), "the row is on a later page"
+    assert (row_x, int(d), factor) == (f"{x:f}", difference, f"{step:f}")
+    assert int(units) * unit == Decimal(value) - entry and (noun == "unit") == (units == "1")
+    assert fraction == f"{rounded(Decimal(units) / difference, Decimal(10) ** -len(d)):f}"
+    assert Decimal(found) == x + Decimal(fraction) * step
+    assert places_in(found) == len(d) + places_in(factor) == places_in(truth) - 2
+    half = Decimal(10) ** -places_in(truth) / 2
+    assert is_true_x_within(function, Decimal(value), Decimal(truth), half)
+    labels = [label_1, label_2, label_3]
+    assert set(map(len, labels)) == {max(34, *(len(label.rstrip()) for label in labels)) + 2}
+
+
+def check_page(function, places, page, backwards=False):
     """Checks everything on a page. Returns its first row's x, and the x that should come next."""
     lines = page.splitlines()
     assert len(lines) <= 60 and max(map(len, lines)) <= 80, page
@@ -66,6 +100,9 @@ def check_page(function, places, page):
             first = expected = rows[0][0]
         if rows[0][0] == start:
             check_example(function, unit, step, rows, map(Decimal, EXAMPLE.search(panel).groups()))
+            if backwards:
+                check_backward_example(function, unit, step, rows, panel)
+        assert ("Backwards" in panel) == (backwards and rows[0][0] == start)
         for x, entry, difference in rows:
             assert x == expected and start <= x <= end, x
             assert entry == rounded(true_value(function, x), unit), x
@@ -83,35 +120,35 @@ def check_page(function, places, page):
     return first, expected
 
 
-def start(function, places):
+def start(function, places, backwards=False):
     command = [os.environ["PROGRAM"], function, "--places", str(places), "--pages", "99999999"]
-    return subprocess.Popen(command, stdout=subprocess.PIPE)
+    return subprocess.Popen(command + ["--backwards"] * backwards, stdout=subprocess.PIPE)
 
 
-def read_pages(function, places):
-    with start(function, places) as process:
+def read_pages(function, places, backwards=False):
+    with start(function, places, backwards) as process:
         pages = process.stdout.read().decode().split("\f")
     assert process.returncode == 0
     return pages
 
 
-def check_whole_table(function, places):
-    pages = read_pages(function, places)
+def check_whole_table(function, places, backwards=False):
+    pages = read_pages(function, places, backwards)
     expected = RANGES[function][0]
     for number, page in enumerate(pages, 1):
         assert f"page {number} of {len(pages)}\n" in page
-        first, following = check_page(function, places, page)
+        first, following = check_page(function, places, page, backwards)
         assert first == expected
         expected = following
     assert expected is None
 
 
-def check_sample(function, places, interval, chunks=None):
+def check_sample(function, places, interval, chunks=None, backwards=False):
     """Checks the first and last pages, each section's opening, and a page in every `interval` chunks.
 
     Stops early after that many `chunks` of 1 MB, if it's given.
     """
-    with start(function, places) as process:
+    with start(function, places, backwards) as process:
         rest, pages, count = b"", 1, 0
         while count != chunks and (chunk := process.stdout.read(1 << 20)):
             pages += chunk.count(b"\f")
@@ -121,9 +158,9 @@ def check_sample(function, places, interval, chunks=None):
                 marks.append(len(text) - 1)
             for mark in marks:
                 page = text[text.rfind(b"\f", 0, mark) + 1:].partition(b"\f")[0]
-                check_page(function, places, page.decode())
+                check_page(function, places, page.decode(), backwards)
             count += 1
     if count != chunks:
         assert process.returncode == 0
         assert f"page {pages} of {pages}\n" in rest.decode()
-        assert check_page(function, places, rest.decode())[1] is None
+        assert check_page(function, places, rest.decode(), backwards)[1] is None
