@@ -1,4 +1,5 @@
-import ./curve { max_places }
+import ./curve { Argument, Fine, fine, max_places }
+import ./inverse { true_x }
 
 test "every table fits a limit of its own length, and no less" {
   (curve, places) = (each(Curve.all), each(1..=max_places))
@@ -46,4 +47,46 @@ test "reading backwards changes no section, step or row" {
   (curve, places) = (each(Curve.all), each(1..=max_places))
   expect Design(curve, places, backwards: true).parts.map(part => part.format)
     == Design(curve, places).parts.map(part => part.format)
+}
+
+fn Design.entry(self, x: Argument) -> Int {
+  @curve.rounded(x, @places).to_integer().to_int() else panic("it fits")
+}
+
+// Follows the instructions with the entries that the pages would have, without printing them.
+fn Design.read_backwards(self, value: Int, halves: Round) -> Fine {
+  if value == @entry(@curve.last) { return fine(@curve.last) }
+  part = @parts.last_where(part => @entry(part.section.from) <= value) else panic("0 has a row")
+  step = part.section.step
+  var row = part.section.from, above = part.section.to
+  while row + step < above {
+    middle = row + (above - row) / step / 2 * step
+    if @entry(middle) <= value { row = middle } else { above = middle }
+  }
+
+  difference = @entry(above) - @entry(row)
+  scale = Int(10).pow("{difference}".size)
+  parts =
+    (value - @entry(row)).mul_div(scale, difference, halves) else panic("it's below the scale")
+  fine(row) + fine(step) / scale * parts
+}
+
+// test/backwards.py reads the shorter tables from their pages.
+test "in the longest tables, an x that's found near any edge is within its listed error" {
+  set_time_limit(120s)
+  design = Design(each(Curve.all), each(13..=max_places), backwards: true)
+  errors = design.x_errors else panic("it's read backwards")
+  edges = design.parts.map(part => part.section.from) + errors.map(line => line.to)
+  for edge in edges {
+    for offset in [-987_654_321, -54_321, -7, -1, 0, 1, 54_321] {
+      value = design.entry(edge) + offset
+      if value < 0 or value > design.entry(design.curve.last) { continue }
+      truth = true_x(design.curve, design.places, value, 23)
+      for halves in [Round.half_up, Round.half_down] {
+        found = design.read_backwards(value, halves)
+        lines = errors.filter(line => fine(line.from) <= found <= fine(line.to))
+        expect lines.size >= 1 and lines.all(line => (found - truth).abs() < line.error)
+      }
+    }
+  }
 }
