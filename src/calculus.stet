@@ -2,7 +2,7 @@
 // need it, since the prover has no real numbers. curve.tests and spacing.tests measure the bounds
 // that come from them, but nothing runs these statements. Read any change with care: a false one
 // would make those claims say nothing, and no test would fail.
-import ./curve { Argument, Curve, Step, one }
+import ./curve { Argument, Curve, Fine, Places, Step, fine, one }
 import ./ratio { Ratio, fraction }
 
 // An exact fraction that may be negative.
@@ -108,6 +108,30 @@ pub spec fn bend_is_bounded(curve: Curve, spot: Spot) -> Bool {
 // This is in hundredths of a unit.
 pub spec fn largest_bend(second_derivative: Ratio, places: Int, step: Int) -> Ratio {
   second_derivative.in_units(places + 2).times(step).times(step).over(one).over(8 * one)
+}
+
+// How far the curve rises from x to x + width, in hundredths of a unit. Those are fine arguments.
+pub spec fn true_rise(curve: Curve, places: Int, x: Int, width: Int) -> Ratio {
+  curve.true_fine_value(x + width).minus(curve.true_fine_value(x)).in_units(places).times(100)
+}
+
+// Two stretches of the same width, by where they start.
+pub spec data Stretches { earlier: Fine, later: Fine, width: Fine, places: Places }
+
+// Within its table, a curve rises ever more slowly.
+pub spec fn is_concave(curve: Curve) -> Bool {
+  opaque
+
+  every pair: Stretches { earlier_rises_as_much(curve, pair) }
+}
+
+pub spec fn earlier_rises_as_much(curve: Curve, pair: Stretches) -> Bool {
+  opaque
+
+  Stretches { earlier, later, width, places } = pair
+  rise = true_rise(curve, places, later, width)
+  is_in_range = fine(curve.first) <= earlier <= later and later + width <= fine(curve.last)
+  not is_in_range or true_rise(curve, places, earlier, width).at_least(rise.top, rise.bottom)
 }
 
 pub proof fn is_within_more(a: Signed, limit: Ratio, more: Int) {

@@ -28,6 +28,7 @@ pub fn fine(x: Argument) -> Fine { i128(x) * one }
 pub fn fine_unit(places: Size) -> Fine {
   require places <= fine_places
   claim result == power(10, fine_places - places)
+  claim fine_one % result == 0 by { cases places }
 
   var unit: Fine = 1
   for _ in 0..fine_places - places { unit *= 10 }

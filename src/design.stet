@@ -1,12 +1,13 @@
 // A whole table's plan: its sections, their columns and their pages.
-import ./calculus { chord_theorem }
-import ./curve { Curve, Places }
+import ./calculus { Column, chord_theorem, is_concave }
+import ./curve { Argument, Curve, Places, fine }
+import ./inverse { encloses }
 import ./layout { Placement, Position, page_head_lines, page_lines }
 import ./lessons
 import ./reading { Hundredths, stated_error }
 import ./rows { RowFormat }
-import ./spacing { Section, sections }
-import ./x_errors { XError, errors_in_x }
+import ./spacing { Reading, Section, sections }
+import ./x_errors { XError, errors_in_x, lines_reach }
 
 pub data Part { section: Section, format: RowFormat, placement: Placement }
 
@@ -20,6 +21,15 @@ pub type Design {
   claim every part in @parts { part.is_sound(@curve, @places) }
   claim every part in @parts { part.placement.backwards == (@x_errors is not none) }
   claim after_instructions(@x_errors).lines_used <= page_lines
+  // The errors in x cover the whole range, and each allows for every section's stated error.
+  claim if @x_errors is some(lines) { lines_reach(lines, @curve, @curve.last) }
+  claim if @x_errors is some(lines) {
+    every line in lines {
+      every part in @parts {
+        line.allows_for(@curve, @places, stated_error(part.section.bend))
+      }
+    }
+  }
   // The sections cover the whole range, and the pages are counted to the end of the last one.
   claim @parts.last() is some(last)
     and last.section.to == @curve.last
@@ -83,6 +93,8 @@ pub fn Design.new(curve: Curve, places: Places, backwards: Bool = false) -> Desi
 }
 
 fn largest_error(planned: [Section]) -> Hundredths {
+  claim every section in planned { stated_error(section.bend) <= result }
+
   planned.map(section => stated_error(section.bend)).max() else panic("a table has a section")
 }
 
@@ -96,6 +108,49 @@ pub proof fn Design.ends_within_its_pages(self, index: Int) {
   claim @parts[index].placement.end().page <= @pages
 
   if index + 1 < @parts.size { @ends_within_its_pages(index + 1) }
+}
+
+// A reader with this value starts from the row at x. `parts` / `scale` is their rounded fraction of
+// a step, which leads them to `found`.
+pub spec data BackwardReading {
+  value: Int,
+  x: Argument,
+  entry: Int,
+  difference: Int,
+  parts: Int,
+  scale: Int,
+  found: Argument,
+}
+
+// A half may have gone either way. The closing row counts as a whole step past the one before it.
+pub spec fn BackwardReading.is_as_instructed(self, design: Design, section: Section) -> Bool {
+  units = @value - @entry
+  section.from <= @x < section.to
+    and @x % section.step == 0
+    and design.curve.rounds_to(@x, design.places, @entry)
+    and design.curve.rounds_to(@x + section.step, design.places, @entry + @difference)
+    and 0 <= units <= @difference < @scale
+    and 0 <= @parts <= @scale
+    and 2 * (@parts * @difference - units * @scale).abs() <= @difference
+    and (@found - @x) * @scale == @parts * section.step
+}
+
+// Whoever reads a value backwards as instructed is within the error of every line that has their x.
+pub proof fn Design.keeps_listed_errors(self, part: Part, line: XError, reader: BackwardReading) {
+  require chord_theorem(@curve), is_concave(@curve)
+  require @parts.has(part), @x_errors is some(lines) and lines.has(line)
+  require reader.is_as_instructed(self, part.section), line.from <= reader.found <= line.to
+  require @curve.first <= reader.found <= @curve.last
+  claim encloses(@curve, @places, reader.value, fine(reader.found), line.error)
+
+  // Reading forwards from the x that was found gives the value back, so it's within the stated
+  // error.
+  BackwardReading { value, x, entry, difference, parts, scale, found } = reader
+  column = Column { curve: @curve, places: @places, step: part.section.step }
+  forwards = Reading { x, entry, difference, past: found - x, added: value - entry }
+  reading.backwards_undoes_forwards(value - entry, difference, parts, scale, found - x, column.step)
+  prove part.section.is_as_instructed(column, forwards)
+  line.encloses_true_x(@curve, @places, stated_error(part.section.bend), found, value)
 }
 
 // `fallback` is the most accurate smaller table that does fit. `forwards_only` has the places that

@@ -7,12 +7,13 @@ pub fn true_x(curve: Curve, places: Places, value: Int, x_places: Size) -> Fine 
   spec last_place = power(10, fine_places - x_places)
 
   require x_places < fine_places
+  claim fine(curve.first) <= result <= fine(curve.last)
   claim result % last_place == 0 and encloses(curve, places, value, result, last_place / 2)
 
   unit = fine_unit(x_places)
   var low = fine(curve.first) / unit, high = fine(curve.last) / unit
   while low < high {
-    invariant low <= high
+    invariant low <= high and fine(curve.first) <= low * unit and high * unit <= fine(curve.last)
     invariant is_from(curve, places, value, low * unit - unit / 2)
     invariant is_up_to(curve, places, value, high * unit + unit / 2)
 

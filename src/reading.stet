@@ -1,6 +1,7 @@
 // What a reader does between two rows, and how wrong the answer can be.
 import ./calculus { Truth }
 import ./curve { Step }
+import ./ratio { keeps_order }
 
 // An error, in hundredths of a unit of the last place.
 pub type Hundredths = Int where 0 <= it <= 1000
@@ -68,6 +69,27 @@ pub proof fn reading_is_within_stated_error(
   scaled_bound(2 * row_error, scale, step - past)
   scaled_bound(2 * next_error, scale, past)
   scaled_bound(2 * rounding, step, scale)
+}
+
+// The fraction has as many places as the difference has digits. So rounding it costs no more than
+// half a unit, just as rounding the product does in reading forwards.
+pub proof fn backwards_undoes_forwards(
+  units: Int,
+  difference: Int,
+  parts: Int,
+  scale: Int,
+  past: Int,
+  step: Step,
+) {
+  require 0 <= difference < scale, 0 <= parts <= scale, past * scale == parts * step
+  require 2 * (parts * difference - units * scale).abs() <= difference
+  claim 0 <= past <= step and 2 * (units * step - difference * past).abs() <= step
+
+  rounding = units * step - difference * past
+  prove rounding * scale == (units * scale - parts * difference) * step
+  scaled_bound(2 * (units * scale - parts * difference), scale, step)
+  keeps_order(2 * rounding, step, scale)
+  keeps_order(-step, 2 * rounding, scale)
 }
 
 proof fn scaled_bound(value: Int, bound: Int, factor: Int) {

@@ -34,7 +34,7 @@ pub spec fn Section.keeps_stated_error(self, curve: Curve, places: Int) -> Bool 
   }
 }
 
-spec fn Section.is_as_instructed(self, column: Column, reader: Reading) -> Bool {
+pub spec fn Section.is_as_instructed(self, column: Column, reader: Reading) -> Bool {
   Reading { x, entry, difference, past, added } = reader
   @from <= x < @to
     and x % @step == 0

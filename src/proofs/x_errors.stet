@@ -1,0 +1,75 @@
+// Why a line's error holds for every x on it, and not just at its upper end.
+part of x_errors
+
+// If the curve at x is within `stated` hundredths of a value, that value's true x is within the
+// line's error of x.
+pub proof fn XError.encloses_true_x(
+  self,
+  curve: Curve,
+  places: Places,
+  stated: Hundredths,
+  x: Argument,
+  value: Int,
+) {
+  spec at_x = curve.true_value(x).in_units(places)
+
+  require is_concave(curve), stated > 0, @allows_for(curve, places, stated)
+  require x <= @to, curve.first <= x <= curve.last
+  require at_x.at_least(100 * value - stated, 100), at_x.at_most(100 * value + stated, 100)
+
+  claim encloses(curve, places, value, fine(x), @error)
+
+  (below, above) = (fine(x) - @error, fine(x) + @error)
+  here = curve.true_fine_value(fine(x))
+  prove here == curve.true_value(x)
+  if below > fine(curve.first) {
+    @rises_as_much_earlier(curve, places, stated, below)
+    rise_passes_value(curve.true_fine_value(below), here, places, stated, value)
+  }
+
+  if above < fine(curve.last) {
+    @rises_as_much_earlier(curve, places, stated, fine(x))
+    rise_passes_value(here, curve.true_fine_value(above), places, stated, value)
+  }
+}
+
+proof fn XError.rises_as_much_earlier(self, curve: Curve, places: Places, stated: Int, x: Int) {
+  require is_concave(curve), @allows_for(curve, places, stated)
+  require fine(curve.first) <= x <= fine(@to), x + @error <= fine(curve.last)
+  claim true_rise(curve, places, x, @error).at_least(stated, 1)
+
+  later = min(fine(@to), fine(curve.last) - @error)
+  prove calculus.earlier_rises_as_much(curve, Stretches {
+    earlier: x,
+    later,
+    width: @error,
+    places,
+  })
+
+  rise = true_rise(curve, places, later, @error)
+  looser_bound(true_rise(curve, places, x, @error), rise.top, rise.bottom, stated, 1)
+}
+
+// If one end of a rise of `stated` hundredths is that close to a value, the other end reaches it.
+proof fn rise_passes_value(low: Ratio, high: Ratio, places: Places, stated: Int, value: Int) {
+  require stated > 0, high.minus(low).in_units(places).times(100).at_least(stated, 1)
+  claim if low.in_units(places).at_least(100 * value - stated, 100) {
+    high.in_units(places).at_least(value, 1)
+  }
+
+  claim if high.in_units(places).at_most(100 * value + stated, 100) {
+    low.in_units(places).at_most(value, 1)
+  }
+
+  unit = power(10, places)
+  (start, end) = (low.in_units(places), high.in_units(places))
+  (bottoms, gap) = (low.bottom * high.bottom, high.top * low.bottom - low.top * high.bottom)
+  prove stated * bottoms <= 100 * gap * unit
+  prove start.top == low.top * unit and start.bottom == low.bottom
+  prove end.top == high.top * unit and end.bottom == high.bottom
+  prove 100 * end.top * start.bottom >= 100 * start.top * end.bottom + stated * bottoms
+  keeps_order((100 * value - stated) * start.bottom, 100 * start.top, end.bottom)
+  keeps_order(value * end.bottom, end.top, start.bottom)
+  keeps_order(100 * end.top, (100 * value + stated) * end.bottom, start.bottom)
+  keeps_order(start.top, value * start.bottom, end.bottom)
+}
