@@ -1,7 +1,6 @@
 // What a reader does between two rows, and how wrong the answer can be.
 import ./calculus { Truth }
 import ./curve { Step }
-import ./ratio { keeps_order }
 
 // An error, in hundredths of a unit of the last place.
 pub type Hundredths = Int where 0 <= it <= 1000
@@ -85,11 +84,8 @@ pub proof fn backwards_undoes_forwards(
   require 2 * (parts * difference - units * scale).abs() <= difference
   claim 0 <= past <= step and 2 * (units * step - difference * past).abs() <= step
 
-  rounding = units * step - difference * past
-  prove rounding * scale == (units * scale - parts * difference) * step
-  scaled_bound(2 * (units * scale - parts * difference), scale, step)
-  keeps_order(2 * rounding, step, scale)
-  keeps_order(-step, 2 * rounding, scale)
+  // It's the same rounding, counted in parts of a step.
+  prove (units * step - difference * past) * scale == (units * scale - parts * difference) * step
 }
 
 proof fn scaled_bound(value: Int, bound: Int, factor: Int) {

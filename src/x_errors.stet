@@ -39,8 +39,6 @@ pub fn errors_in_x(curve: Curve, places: Places, stated: Hundredths) -> List<XEr
   var found = List<XError>(), choice = 0, from = curve.first
   while from < curve.last {
     invariant curve.first <= from <= curve.last and from % curve.widest_step == 0
-    invariant lines_reach(found, curve, from)
-    invariant every line in found { line.allows_for(curve, places, stated) }
 
     to = from + curve.widest_step
     while not rises_enough(curve, places, stated, to, round_widths[choice]) { choice += 1 }

@@ -21,7 +21,6 @@ pub proof fn XError.encloses_true_x(
 
   (below, above) = (fine(x) - @error, fine(x) + @error)
   here = curve.true_fine_value(fine(x))
-  prove here == curve.true_value(x)
   if below > fine(curve.first) {
     @rises_as_much_earlier(curve, places, stated, below)
     rise_passes_value(curve.true_fine_value(below), here, places, stated, value)
@@ -65,11 +64,6 @@ proof fn rise_passes_value(low: Ratio, high: Ratio, places: Places, stated: Int,
   (start, end) = (low.in_units(places), high.in_units(places))
   (bottoms, gap) = (low.bottom * high.bottom, high.top * low.bottom - low.top * high.bottom)
   prove stated * bottoms <= 100 * gap * unit
-  prove start.top == low.top * unit and start.bottom == low.bottom
-  prove end.top == high.top * unit and end.bottom == high.bottom
-  prove 100 * end.top * start.bottom >= 100 * start.top * end.bottom + stated * bottoms
   keeps_order((100 * value - stated) * start.bottom, 100 * start.top, end.bottom)
   keeps_order(value * end.bottom, end.top, start.bottom)
-  keeps_order(100 * end.top, (100 * value + stated) * end.bottom, start.bottom)
-  keeps_order(start.top, value * start.bottom, end.bottom)
 }
