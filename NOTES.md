@@ -47,5 +47,6 @@ None.
 - The second example reads the first one's answer backwards, so it may start from another row. Its
   fraction keeps all its places, the x found has those plus the step's, and the true x has two more.
   Its three numbers line up by its own longest label. Both examples stay with the section's first rows.
+- The second example's count of units has no commas, as in column d, and says "1 unit" for one.
 - A refusal gives the pages needed with the new lines, and offers the most places that fit with them,
   if any do. If the places asked for would fit without the option, its last sentence says so.

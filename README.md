@@ -6,6 +6,7 @@ writes tmp/main.
 
     tmp/main log --places 5 --pages 4 > logarithms.txt
     tmp/main sin --places 4 --pages 1
+    tmp/main sin --places 5 --pages 4 --backwards
 
 Pages are plain text, 80 characters by 60 lines, with form feeds between them. Print them in a
 fixed-width font. Here's the start of one section:
@@ -38,6 +39,39 @@ A closed pipe, as with `| head`, ends it quietly with 141.
 
 It writes about 100,000 pages a second, and holds only one page in memory.
 
+## Reading backwards
+With `--backwards`, the pages also say how to find x from its log, or an angle from its sine. The
+rows are the same. The first page gains instructions and a list of errors in x, and each section
+gains a second example, which reads the first one's answer backwards.
+
+Those lines count toward the page limit, and add at most one page to the figures above:
+
+    $ tmp/main sin --places 5 --pages 3 --backwards
+    tablemaker: sin to 5 places won't fit: it needs 4 pages, and the limit is 3. A table to 4 places fits, in 2 pages. Without --backwards, a table to 5 places fits, in 3 pages.
+
+### A product from start to end
+To multiply 2.345 by 67.89, print `tmp/main log --places 5 --pages 4 --backwards`. These are the
+rows that you'll need, with their shared digits filled in:
+
+       x   log x   d    step
+    1.59 0.20140 272    0.01
+    2.34 0.36922 369    0.02
+    6.75 0.82930 321    0.05
+
+1. **Find log 2.345.** It's 0.25 of a step past the row for 2.34, and 0.25 * 369 rounds to 92 units.
+   So it's 0.36922 + 0.00092 = 0.37014.
+2. **Find log 67.89.** Move the point to get 6.789, which is 0.78 of a step past the row for 6.75.
+   0.78 * 321 rounds to 250 units, so log 6.789 is 0.83180, and log 67.89 is 1.83180.
+3. **Add the logs.** 0.37014 + 1.83180 = 2.20194. Subtract two 1s to reach 0.20194.
+4. **Read that backwards.** It's 54 units past the row for 1.59. That row's d has three digits, so
+   round 54 / 272 to three places, 0.199. Then x is 1.59 + 0.199 * 0.01 = 1.59199.
+5. **Move the point** one place right for each 1 subtracted. The product is 159.199.
+
+The true product is 159.20205. The list gives an error of 0.0001 for x from 1.4 to 2.8, which moves
+with the point to 0.01. But that's for an exact value, and this one is the sum of two readings, each
+of which may be out by as much as its section states. Each can cost about the listed error again, so
+trust this product to about 0.03.
+
 ## How it works
 - **Spacing** (src/spacing.stet). Each section has the widest round step at which a bound on the
   curve's bend, its distance from the straight line between rows, is within half a unit of the last
@@ -48,20 +82,26 @@ It writes about 100,000 pages a second, and holds only one page in memory.
   close to halfway comes from the series instead, with as many bits as it takes.
 - **Series** (src/series.stet). They're summed in interval arithmetic, with their tails bounded.
   There's no floating point anywhere.
+- **Errors in x** (src/x_errors.stet). Reading forwards from the x that was found gives the reader's
+  value back, so the curve there is within the section's stated error of it. The listed error is a
+  round width over which the curve rises by that much, where it's flattest.
+- **True x** (src/inverse.stet). A backward example's last line is found by bisection on the series.
 
 ## What's proved
-The prover has no real numbers, so the proofs start from three pieces of textbook mathematics:
+The prover has no real numbers, so the proofs start from four pieces of textbook mathematics:
 
 1. A logarithm or a sine is the sum of its power series. src/exact.stet defines a *true value* as
    that sum, in exact fractions, to 2^63 terms.
 2. An eighth difference is at most step^8 times the largest eighth derivative.
 3. A curve strays from a chord by at most step^2 / 8 times its largest second derivative.
+4. Within its table, each curve rises, and does so ever more slowly.
 
-The last two are in src/calculus.stet, and use the derivatives' formulas in src/curve.stet. The
-series and those formulas are only tested. How the two theorems are written down is checked only by
-reading: if one were wrong, the proofs that rest on it would still pass, and mean nothing.
+The last three are in src/calculus.stet, and 2 and 3 use the derivatives' formulas in src/curve.stet.
+src/inverse.stet uses the rising to say where a true x lies. The series and those formulas are only
+tested. How the three theorems are written down is checked only by reading: if one were wrong, the
+proofs that rest on it would still pass, and mean nothing.
 
-Given all three, for both functions and 1 to 18 places:
+Given all four, for both functions and 1 to 18 places:
 
 - **Every entry that's passed to the code that sets the rows is correctly rounded,** and is the one
   for that row's x (from 1 and 2). This covers the interval arithmetic, the series' tails, the
@@ -72,10 +112,18 @@ Given all three, for both functions and 1 to 18 places:
   step, rounds a half either way, and adds it to the entry, for any number of up to 12 decimal
   places. Longer numbers, which the finest tables call for, are only tested. So is that the printed
   instructions and headings say this.
+- **Reading an exact value backwards finds an x that's within its listed error of the true one**
+  (from 1, 3 and 4). That's for a reader who rounds a half either way, and finds an x of up to 12
+  decimal places. It covers section edges, repeated entries and the top of the table. The list has a
+  line for every x, and where two meet, both errors hold. The longer x that the finest tables give
+  are only tested. So is that the printed instructions and list say this.
+- **The true x that's worked out for a value is correctly rounded** (from 1 and 4). That a backward
+  example asks for the right value and places, and prints the answer, is only tested.
 - **The plan leaves out no row.** The sections cover the range with no gap or overlap, and each row
   is planned onto exactly one page. That the printer sets each planned row is only tested.
 - **A table is refused exactly when its planned pages are over the limit.** Only one that's within
-  the limit, and has the function and places that were asked for, is passed to the printer.
+  the limit, and has the function, places and option that were asked for, is passed to the printer.
+  This and the next hold with `--backwards` too.
 - **The printer sends exactly the planned number of pages,** unless writing fails, and never more.
   There's one form feed between each two, and none inside one. A page has at most 60 lines, and a
   section's columns fit across 80 characters. That nothing but those pages reaches the output is
@@ -87,7 +135,9 @@ The proofs are about runs that don't panic. That none does, and that each ends, 
 Each of these stops the program, so that nothing wrong is printed:
 - A line of more than 80 characters, or prose with a control character that could break the layout.
 - A number that's too wide for its column.
-- Series values that are less precise at a restart than the drift bound assumes.
+- Series values that are less precise at a restart than the drift bound assumes, or too rough to
+  settle an error in x or a true x.
+- Instructions that don't fit on the first page, or a backward example whose row isn't on its page.
 
 ## What's only tested
 - **The series and the bounds.** The series are compared with other calculators. In every table, the
@@ -104,5 +154,12 @@ Each of these stops the program, so that nothing wrong is printed:
 - **The instructions.** test/instructions.py takes the unit, the choice of row, the sign and the
   identities from the printed words, follows them, and checks the answers. That includes sines and
   cosines from -720 to 720 degrees, and logarithms of very large and very small numbers.
-- **The worked examples.** Every one in every table is worked again from its printed rows.
-- **The smaller table** that a refusal offers.
+- **Reading backwards from the pages.** test/backwards.py follows the instructions for every value up
+  to 5 places, and for values around each tenth or degree up to 12. It also tries other logs,
+  negative sines and cosines. From 13 places on, Stet tests try values around the edges of the
+  sections and of the list's lines.
+- **That each listed error is the smallest** that its rule allows. Every table's list is compared
+  with a model.
+- **The worked examples,** forwards and backwards. Every one in every table is worked again from its
+  printed rows.
+- **The tables that a refusal offers:** the smaller one, and the one without `--backwards`.

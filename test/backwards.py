@@ -122,7 +122,17 @@ def check_other_values():
             assert abs(rounded(answer, sines.unit) - value) <= sines.unit, value
 
 
+def check_product_in_the_guide():
+    logs = Table("log", 5)
+    rows = {x: (entry, d) for index in range(len(logs.panels)) for x, entry, d in logs.rows(index)}
+    for x, entry, d in [("1.59", "0.20140", 272), ("2.34", "0.36922", 369), ("6.75", "0.82930", 321)]:
+        assert rows[Decimal(x)] == (Decimal(entry), d)
+    x = logs.find_x(Decimal("0.20194"), ROUND_HALF_UP)
+    assert (x, logs.error_at(x)) == (Decimal("1.59199"), Decimal("0.0001"))
+
+
 for function in ["log", "sin"]:
     for places in range(1, 13):
         check_table(function, places)
 check_other_values()
+check_product_in_the_guide()
