@@ -46,7 +46,8 @@ None.
   if that would pass its end. Neighbouring pieces with the same error share a line.
 - The second example reads the first one's answer backwards, so it may start from another row. Its
   fraction keeps all its places, the x found has those plus the step's, and the true x has two more.
-  Its three numbers line up by its own longest label. Both examples stay with the section's first rows.
+  Its three numbers line up by its own longest label. Both examples stay with the section's first
+  rows.
 - The second example's count of units has no commas, as in column d, and says "1 unit" for one.
-- A refusal gives the pages needed with the new lines, and offers the most places that fit with them,
-  if any do. If the places asked for would fit without the option, its last sentence says so.
+- A refusal gives the pages needed with the new lines, and offers the most places that fit with
+  them, if any do. If the places asked for would fit without the option, its last sentence says so.

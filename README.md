@@ -96,10 +96,10 @@ The prover has no real numbers, so the proofs start from four pieces of textbook
 3. A curve strays from a chord by at most step^2 / 8 times its largest second derivative.
 4. Within its table, each curve rises, and does so ever more slowly.
 
-The last three are in src/calculus.stet, and 2 and 3 use the derivatives' formulas in src/curve.stet.
-src/inverse.stet uses the rising to say where a true x lies. The series and those formulas are only
-tested. How the three theorems are written down is checked only by reading: if one were wrong, the
-proofs that rest on it would still pass, and mean nothing.
+The last three are in src/calculus.stet, and 2 and 3 use the derivatives' formulas in
+src/curve.stet. src/inverse.stet uses the rising to say where a true x lies. The series and those
+formulas are only tested. How the three theorems are written down is checked only by reading: if one
+were wrong, the proofs that rest on it would still pass, and mean nothing.
 
 Given all four, for both functions and 1 to 18 places:
 
@@ -154,8 +154,8 @@ Each of these stops the program, so that nothing wrong is printed:
 - **The instructions.** test/instructions.py takes the unit, the choice of row, the sign and the
   identities from the printed words, follows them, and checks the answers. That includes sines and
   cosines from -720 to 720 degrees, and logarithms of very large and very small numbers.
-- **Reading backwards from the pages.** test/backwards.py follows the instructions for every value up
-  to 5 places, and for values around each tenth or degree up to 12. It also tries other logs,
+- **Reading backwards from the pages.** test/backwards.py follows the instructions for every value
+  up to 5 places, and for values around each tenth or degree up to 12. It also tries other logs,
   negative sines and cosines. From 13 places on, Stet tests try values around the edges of the
   sections and of the list's lines.
 - **That each listed error is the smallest** that its rule allows. Every table's list is compared

@@ -1,5 +1,5 @@
 #!/usr/bin/env python3
-"""Reads the printed tables backwards as they instruct, and checks each x against the listed error."""
+"""Reads the printed tables backwards as instructed, and checks each x against its listed error."""
 import bisect
 import functools
 import itertools
@@ -27,7 +27,11 @@ OTHER_VALUES = {
 }
 ERROR_LINE = re.compile(r"    (\S+) for x from (\S+) to (\S+)")
 PIECE = {"log": Decimal("0.1"), "sin": Decimal(1)}
-ROUGH_INVERSE = {"log": lambda value: 10**value, "sin": lambda value: math.degrees(math.asin(value))}
+ROUGH_INVERSE = {"log": lambda y: 10**y, "sin": lambda y: math.degrees(math.asin(y))}
+
+
+def numbers(match):
+    return tuple(map(Decimal, match.groups()))
 
 
 class Table:
@@ -35,12 +39,12 @@ class Table:
         self.function, self.places, self.unit = function, places, Decimal(10) ** -places
         pages = read_pages(function, places, backwards=True)
         self.panels = [panel for page in pages for panel in page.split("\nSection ")[1:]]
-        self.sections = {tuple(map(Decimal, HEADING.match(panel).groups())) for panel in self.panels}
+        self.sections = {numbers(HEADING.match(panel)) for panel in self.panels}
         instructions = INSTRUCTIONS.format(
             places=f"{places} place{'s' * (places > 1)}", other_values=OTHER_VALUES[function]
         )
         self.listed = pages[0].split(instructions)[1].partition("\nSection ")[0].splitlines()
-        self.errors = [tuple(map(Decimal, ERROR_LINE.fullmatch(line).groups())) for line in self.listed]
+        self.errors = [numbers(ERROR_LINE.fullmatch(line)) for line in self.listed]
 
     @functools.cache
     def rows(self, index):
@@ -83,7 +87,7 @@ def modeled_list(table):
 
 
 def values_to_try(table):
-    """Every value of a short table. In a longer one, those around each edge of a section or a piece."""
+    """Every value of a short table. In a longer one, those around each tenth or degree."""
     whole = 10**table.places
     if table.places <= 5:
         return range(whole + 1)
@@ -125,7 +129,8 @@ def check_other_values():
 def check_product_in_the_guide():
     logs = Table("log", 5)
     rows = {x: (entry, d) for index in range(len(logs.panels)) for x, entry, d in logs.rows(index)}
-    for x, entry, d in [("1.59", "0.20140", 272), ("2.34", "0.36922", 369), ("6.75", "0.82930", 321)]:
+    quoted = [("1.59", "0.20140", 272), ("2.34", "0.36922", 369), ("6.75", "0.82930", 321)]
+    for x, entry, d in quoted:
         assert rows[Decimal(x)] == (Decimal(entry), d)
     x = logs.find_x(Decimal("0.20194"), ROUND_HALF_UP)
     assert (x, logs.error_at(x)) == (Decimal("1.59199"), Decimal("0.0001"))
