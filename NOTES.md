@@ -1,7 +1,12 @@
 # Notes
 
 ## Open questions about the spec
-None.
+1. Is the new wording right for reading a part backwards? By today's words, a value above a part's
+   last entry leads to the closing row, where the reader adds nothing. So in a part from 2 to 3, the
+   log of 8 would give 3, with a small listed error. That breaks rule 7, so such a part's backward
+   instructions now ask for a value "(up to the last entry)". Nothing else on its pages differs.
+2. Is the backward example right when it lands on a part's closing row? No sample shows one. It says
+   "no d, so add nothing", as described below.
 
 ## Rules that must always hold
 1. Every entry that I read is the true value, correctly rounded.
@@ -15,7 +20,9 @@ None.
    is correctly rounded.
 7. When I read an exact value backwards as instructed, rounding a half either way, the true x is
    within the error listed for the x that I found. That includes section edges, repeated entries and
-   the top of the sine table. An x at which two lines of the list meet is within both errors.
+   the top of the sine table. An x at which two lines of the list meet is within both errors. In a
+   part, it holds even where the true x is outside the part.
+8. A part has exactly the whole table's rows from its start to its end, with the same entries.
 
 ## Other rules
 - No section states an error of more than 1.5 units of the last place: at most half a unit each for
@@ -33,21 +40,41 @@ None.
 - An entry is printed in full at the top of each group of ten rows, and where its shared digits change.
 - A worked example rounds halves up. The stated error holds whichever way a reader rounds them.
 
+### With `--from` and `--to`
+- X is a whole number of tenths from 1 to 10 for logarithms, or of degrees from 0 to 90 for sines.
+  It's written as digits, with or without a point and more digits. Leading and trailing zeros don't
+  matter. A sign, an exponent, a space or a bare point, as in "2.", is a wrong command line.
+- An end that isn't given is the whole table's. The start has to be below the end.
+- A wrong command line's message names each X that's wrong. If the ends are in the wrong order, it
+  names the ones that were given.
+- A part is designed and set by every other rule here, as if the table began and ended there. Its
+  steps are the whole table's, its sections count from 1 and state the errors of their own rows, and
+  the row at its end closes its last section, with no d.
+- Each page's title ends with the range, without trailing zeros, unless that's the whole range.
+- Only the part's pages count toward the limit. A refusal counts and offers tables of the same
+  range, and doesn't name it.
+
 ### With `--backwards`
 - Sections, steps and rows are the same. The pages gain instructions, a list of errors in x and a
   second example in each section, and those lines count toward the page limit.
-- The reader has a value from 0 to 1, with the table's places. They take the last row whose entry
-  isn't above it, even where entries repeat, divide the units past that entry by d, round to as many
-  places as d has digits, and add that fraction of a step. At the closing row they add nothing.
+- The reader has a value from the first entry to the last, with the table's places. They take the
+  last row whose entry isn't above it, even where entries repeat, divide the units past that entry
+  by d, round to as many places as d has digits, and add that fraction of a step. At the closing row
+  they add nothing.
+- If a part's last entry is below 1, the instructions ask for a value "(up to the last entry)".
 - Two lines of the instructions cover other logs, or negative sines and cosines.
 - The list cuts the range at every tenth or whole degree. A piece's error is the smallest w, of 1, 2
   or 5 times a power of ten, over which the true curve rises by at least the largest error that any
   section states. The rise is from the piece's upper end to w beyond it, or over the table's last w
   if that would pass its end. Neighbouring pieces with the same error share a line.
+- A part's list goes by its own sections and its own end. Its last w may begin before the part does,
+  but a w that would begin before the whole table is measured from the whole table's start.
 - The second example reads the first one's answer backwards, so it may start from another row. Its
   fraction keeps all its places, the x found has those plus the step's, and the true x has two more.
   Its three numbers line up by its own longest label. Both examples stay with the section's first
   rows.
+- If the second example starts from a part's closing row, it says "no d, so add nothing", and its
+  fraction is 0, with no places. Its true x is the curve's, even if that's outside the part.
 - The second example's count of units has no commas, as in column d, and says "1 unit" for one.
 - A refusal gives the pages needed with the new lines, and offers the most places that fit with
   them, if any do. If the places asked for would fit without the option, its last sentence says so.
