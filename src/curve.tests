@@ -1,4 +1,5 @@
 import ./interval { natural }
+import ./range { whole }
 import ./spacing { sections }
 
 test "matches the printed tables of old" {
@@ -53,7 +54,7 @@ const fine_series = Series.new(512)
 
 test "in every table, the eighth differences at each section's ends are within their bound" {
   (curve, places) = (each(Curve.all), each(1..=max_places))
-  for section in sections(curve, places) {
+  for section in sections(whole(curve), places) {
     last_x = section.to - 8 * section.step
     if last_x < section.from { continue }
     bound = curve.derivative_bound(8, section.step, section.from, section.to)

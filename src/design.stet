@@ -1,9 +1,10 @@
-// A whole table's plan: its sections, their columns and their pages.
+// A table's plan: its sections, their columns and their pages.
 import ./calculus { Column, chord_theorem, is_concave }
 import ./curve { Argument, Curve, Places, fine }
 import ./inverse { encloses }
 import ./layout { Placement, Position, page_head_lines, page_lines }
 import ./lessons
+import ./range { Range }
 import ./reading { Hundredths, stated_error }
 import ./rows { RowFormat }
 import ./spacing { Reading, Section, sections }
@@ -12,29 +13,30 @@ import ./x_errors { XError, errors_in_x, lines_reach }
 pub data Part { section: Section, format: RowFormat, placement: Placement }
 
 pub type Design {
-  pub readonly curve: Curve,
+  pub readonly range: Range,
   pub readonly places: Places,
   pub readonly x_errors: List<XError>?,  // only in a table that's also read backwards
   pub readonly parts: List<Part>,
   pub readonly pages: Int,
 }
-  claim every part in @parts { part.is_sound(@curve, @places) }
+  claim every part in @parts { part.is_sound(@range.curve, @places) }
+  claim every part in @parts { part.format.closes_table == (part.section.to == @range.to) }
   claim every part in @parts { part.placement.backwards == (@x_errors is not none) }
   claim after_instructions(@x_errors).lines_used <= page_lines
   // The errors in x cover the whole range, and each allows for every section's stated error.
-  claim if @x_errors is some(lines) { lines_reach(lines, @curve, @curve.last) }
+  claim if @x_errors is some(lines) { lines_reach(lines, @range.curve, @range.curve.last) }
   claim if @x_errors is some(lines) {
     every line in lines {
       every part in @parts {
-        line.allows_for(@curve, @places, stated_error(part.section.bend))
+        line.allows_for(@range.curve, @places, stated_error(part.section.bend))
       }
     }
   }
   // The sections cover the whole range, and the pages are counted to the end of the last one.
   claim @parts.last() is some(last)
-    and last.section.to == @curve.last
+    and last.section.to == @range.to
     and last.placement.end().page == @pages
-  claim every index, part in @parts { part.section.from == x_after(@parts, index, @curve) }
+  claim every index, part in @parts { part.section.from == x_after(@parts, index, @range) }
   claim every index, part in @parts {
     part.placement.follows(position_after(@x_errors, @parts, index))
   }
@@ -42,7 +44,7 @@ pub type Design {
 // Its format and its placement are for its own rows, which fit their pages and keep their stated
 // error.
 pub spec fn Part.is_sound(self, curve: Curve, places: Int) -> Bool {
-  closing_rows = if @section.to == curve.last { 1 } else { 0 }
+  closing_rows = if @format.closes_table { 1 } else { 0 }
   @format.curve == curve
     and @format.places == places
     and @format.section == @section
@@ -54,8 +56,8 @@ pub spec fn Part.is_sound(self, curve: Curve, places: Int) -> Bool {
 }
 
 // These say where the first `count` parts end.
-spec fn x_after(parts: [Part], count: Int, curve: Curve) -> Int {
-  if parts.get(count - 1) is some(part) { part.section.to } else { curve.first }
+spec fn x_after(parts: [Part], count: Int, range: Range) -> Int {
+  if parts.get(count - 1) is some(part) { part.section.to } else { range.from }
 }
 
 pub spec fn position_after(x_errors: List<XError>?, parts: [Part], count: Int) -> Position {
@@ -71,25 +73,27 @@ fn after_instructions(x_errors: List<XError>?) -> Position {
   Position { page: 1, lines_used: page_head_lines + lessons.instruction_lines + more }
 }
 
-pub fn Design.new(curve: Curve, places: Places, backwards: Bool = false) -> Design {
-  claim result.is_for(curve, places, backwards)
+pub fn Design.new(range: Range, places: Places, backwards: Bool = false) -> Design {
+  claim result.is_for(range, places, backwards)
 
-  planned = sections(curve, places)
-  x_errors = if backwards { errors_in_x(curve, places, largest_error(planned)) } else { none }
+  planned = sections(range, places)
+  x_errors = if backwards { errors_in_x(range.curve, places, largest_error(planned)) } else { none }
   var position = after_instructions(x_errors), parts = List<Part>()
   if position.lines_used > page_lines { panic("the instructions don't fit on one page") }
   for count, section in planned {
     invariant parts.size == count and position == position_after(x_errors, parts, count)
     invariant every part in parts {
-      part.is_sound(curve, places) and part.placement.backwards == backwards
+      part.is_sound(range.curve, places)
+        and part.format.closes_table == (part.section.to == range.to)
+        and part.placement.backwards == backwards
     }
 
-    format = RowFormat(curve, places, section)
+    format = RowFormat(range.curve, places, section, closes_table: section.to == range.to)
     placement = position.place(format.row_count(), format.columns, backwards)
     parts.push(Part { section, format, placement })
   }
 
-  Design { curve, places, x_errors, parts, pages: position.page }
+  Design { range, places, x_errors, parts, pages: position.page }
 }
 
 fn largest_error(planned: [Section]) -> Hundredths {
@@ -98,8 +102,8 @@ fn largest_error(planned: [Section]) -> Hundredths {
   planned.map(section => stated_error(section.bend)).max() else panic("a table has a section")
 }
 
-pub spec fn Design.is_for(self, curve: Curve, places: Int, backwards: Bool) -> Bool {
-  @curve == curve and @places == places and (@x_errors is not none) == backwards
+pub spec fn Design.is_for(self, range: Range, places: Int, backwards: Bool) -> Bool {
+  @range == range and @places == places and (@x_errors is not none) == backwards
 }
 
 pub proof fn Design.ends_within_its_pages(self, index: Int) {
@@ -127,8 +131,8 @@ pub spec fn BackwardReading.is_as_instructed(self, design: Design, section: Sect
   units = @value - @entry
   section.from <= @x < section.to
     and @x % section.step == 0
-    and design.curve.rounds_to(@x, design.places, @entry)
-    and design.curve.rounds_to(@x + section.step, design.places, @entry + @difference)
+    and design.range.curve.rounds_to(@x, design.places, @entry)
+    and design.range.curve.rounds_to(@x + section.step, design.places, @entry + @difference)
     and 0 <= units <= @difference < @scale
     and 0 <= @parts <= @scale
     and 2 * (@parts * @difference - units * @scale).abs() <= @difference
@@ -137,20 +141,20 @@ pub spec fn BackwardReading.is_as_instructed(self, design: Design, section: Sect
 
 // Whoever reads a value backwards as instructed is within the error of every line that has their x.
 pub proof fn Design.keeps_listed_errors(self, part: Part, line: XError, reader: BackwardReading) {
-  require chord_theorem(@curve), is_concave(@curve)
+  require chord_theorem(@range.curve), is_concave(@range.curve)
   require @parts.has(part), @x_errors is some(lines) and lines.has(line)
   require reader.is_as_instructed(self, part.section), line.from <= reader.found <= line.to
-  require @curve.first <= reader.found <= @curve.last
-  claim encloses(@curve, @places, reader.value, fine(reader.found), line.error)
+  require @range.curve.first <= reader.found <= @range.curve.last
+  claim encloses(@range.curve, @places, reader.value, fine(reader.found), line.error)
 
   // Reading forwards from the x that was found gives the value back, so it's within the stated
   // error.
   BackwardReading { value, x, entry, difference, parts, scale, found } = reader
-  column = Column { curve: @curve, places: @places, step: part.section.step }
+  column = Column { curve: @range.curve, places: @places, step: part.section.step }
   forwards = Reading { x, entry, difference, past: found - x, added: value - entry }
   reading.backwards_undoes_forwards(value - entry, difference, parts, scale, found - x, column.step)
   prove part.section.is_as_instructed(column, forwards)
-  line.encloses_true_x(@curve, @places, stated_error(part.section.bend), found, value)
+  line.encloses_true_x(@range.curve, @places, stated_error(part.section.bend), found, value)
 }
 
 // `fallback` is the most accurate smaller table that does fit. `forwards_only` has the places that
@@ -159,22 +163,22 @@ pub data TooLong { pages_needed: Int, fallback: Design?, forwards_only: Design? 
 
 // Accuracy is never traded for space: a table either fits as it is, or is refused.
 pub fn within_limit(
-  curve: Curve,
+  range: Range,
   places: Places,
   page_limit: Int,
   backwards: Bool = false,
 ) -> Design {
-  claim fails == (Design(curve, places, backwards).pages > page_limit)
+  claim fails == (Design(range, places, backwards).pages > page_limit)
   claim if succeeds {
-    result.pages <= page_limit and result.is_for(curve, places, backwards)
+    result.pages <= page_limit and result.is_for(range, places, backwards)
   }
 
-  wanted = Design(curve, places, backwards)
+  wanted = Design(range, places, backwards)
   if wanted.pages <= page_limit { return wanted }
   fail TooLong {
     pages_needed: wanted.pages,
-    fallback: best_below(curve, places, page_limit, backwards),
-    forwards_only: if backwards { if_it_fits(Design(curve, places), page_limit) } else { none },
+    fallback: best_below(range, places, page_limit, backwards),
+    forwards_only: if backwards { if_it_fits(Design(range, places), page_limit) } else { none },
   }
 }
 
@@ -182,15 +186,15 @@ fn if_it_fits(take design: Design, page_limit: Int) -> Design? {
   if design.pages <= page_limit { design } else { none }
 }
 
-fn best_below(curve: Curve, places: Places, page_limit: Int, backwards: Bool) -> Design? {
+fn best_below(range: Range, places: Places, page_limit: Int, backwards: Bool) -> Design? {
   claim if result is some(smaller) {
-    smaller.is_for(curve, smaller.places, backwards)
+    smaller.is_for(range, smaller.places, backwards)
       and smaller.places < places
       and smaller.pages <= page_limit
   }
 
   for fewer in reverse 1..places {
-    smaller = Design(curve, fewer, backwards)
+    smaller = Design(range, fewer, backwards)
     if smaller.pages <= page_limit { return smaller }
   }
 

@@ -1,19 +1,20 @@
 import ./curve { Argument, Fine, fine, max_places }
 import ./inverse { true_x }
+import ./range { whole }
 
 test "every table fits a limit of its own length, and no less" {
   (curve, places) = (each(Curve.all), each(1..=max_places))
   backwards = each(false, true)
-  pages = Design(curve, places, backwards).pages
-  expect within_limit(curve, places, pages, backwards).pages == pages
-  expect within_limit(curve, places, pages - 1, backwards) fails TooLong { .. }
+  pages = Design(whole(curve), places, backwards).pages
+  expect within_limit(whole(curve), places, pages, backwards).pages == pages
+  expect within_limit(whole(curve), places, pages - 1, backwards) fails TooLong { .. }
 }
 
 test "a refusal names the most places that do fit" {
-  _ = within_limit(:log, 9, 10) catch refusal {
-    expect refusal.pages_needed == Design(:log, 9).pages
+  _ = within_limit(whole(:log), 9, 10) catch refusal {
+    expect refusal.pages_needed == Design(whole(:log), 9).pages
     expect refusal.fallback?.places == 6
-    expect Design(:log, 6).pages <= 10 < Design(:log, 7).pages
+    expect Design(whole(:log), 6).pages <= 10 < Design(whole(:log), 7).pages
     return
   }
 
@@ -22,10 +23,10 @@ test "a refusal names the most places that do fit" {
 
 test "at every table's length, a refusal offers the most places that fit" {
   (curve, backwards) = (each(Curve.all), each(false, true))
-  lengths = List.filled_by(max_places - 1, k => Design(curve, k + 1, backwards).pages)
+  lengths = List.filled_by(max_places - 1, k => Design(whole(curve), k + 1, backwards).pages)
   for limit in lengths {
     var offered: Int? = none
-    _ = within_limit(curve, max_places, limit, backwards) catch refusal {
+    _ = within_limit(whole(curve), max_places, limit, backwards) catch refusal {
       offered = refusal.fallback?.places
     }
 
@@ -36,26 +37,26 @@ test "at every table's length, a refusal offers the most places that fit" {
 // Otherwise a refusal, which only offers fewer places, could miss a table that fits.
 test "more places never take fewer pages" {
   (curve, backwards) = (each(Curve.all), each(false, true))
-  expect List.filled_by(max_places, k => Design(curve, k + 1, backwards).pages).is_sorted()
+  expect List.filled_by(max_places, k => Design(whole(curve), k + 1, backwards).pages).is_sorted()
 }
 
 test "three places fit on one page, with their instructions" {
-  expect Design(each(Curve.all), 3).pages == 1
+  expect Design(whole(each(Curve.all)), 3).pages == 1
 }
 
 test "reading backwards changes no section, step or row" {
   (curve, places) = (each(Curve.all), each(1..=max_places))
-  expect Design(curve, places, backwards: true).parts.map(part => part.format)
-    == Design(curve, places).parts.map(part => part.format)
+  expect Design(whole(curve), places, backwards: true).parts.map(part => part.format)
+    == Design(whole(curve), places).parts.map(part => part.format)
 }
 
 fn Design.entry(self, x: Argument) -> Int {
-  @curve.rounded(x, @places).to_integer().to_int() else panic("it fits")
+  @range.curve.rounded(x, @places).to_integer().to_int() else panic("it fits")
 }
 
 // Follows the instructions with the entries that the pages would have, without printing them.
 fn Design.read_backwards(self, value: Int, halves: Round) -> Fine {
-  if value == @entry(@curve.last) { return fine(@curve.last) }
+  if value == @entry(@range.to) { return fine(@range.to) }
   part = @parts.last_where(part => @entry(part.section.from) <= value) else panic("0 has a row")
   step = part.section.step
   var row = part.section.from, above = part.section.to
@@ -74,14 +75,14 @@ fn Design.read_backwards(self, value: Int, halves: Round) -> Fine {
 // test/backwards.py reads the shorter tables from their pages.
 test "in the longest tables, an x that's found near any edge is within its listed error" {
   set_time_limit(120s)
-  design = Design(each(Curve.all), each(13..=max_places), backwards: true)
+  design = Design(whole(each(Curve.all)), each(13..=max_places), backwards: true)
   errors = design.x_errors else panic("it's read backwards")
   edges = design.parts.map(part => part.section.from) + errors.map(line => line.to)
   for edge in edges {
     for offset in [-987_654_321, -54_321, -7, -1, 0, 1, 54_321] {
       value = design.entry(edge) + offset
-      if value < 0 or value > design.entry(design.curve.last) { continue }
-      truth = true_x(design.curve, design.places, value, 23)
+      if value < 0 or value > design.entry(design.range.to) { continue }
+      truth = true_x(design.range.curve, design.places, value, 23)
       for halves in [Round.half_up, Round.half_down] {
         found = design.read_backwards(value, halves)
         lines = errors.filter(line => fine(line.from) <= found <= fine(line.to))

@@ -1,5 +1,6 @@
 import big { Integer }
 import ./curve { max_places, one }
+import ./range { whole }
 import ./spacing { sections }
 
 // This is the plain version, which sums a series for every entry.
@@ -118,7 +119,7 @@ test "entries close to halfway are right in the last full run of each section of
   set_time_limit(120s)
   (curve, places) = (each(Curve.all), each(13..=max_places))
   var unsettled = 0
-  for section in sections(curve, places) {
+  for section in sections(whole(curve), places) {
     engine = Engine(curve, places, section.step, section.from, section.to)
     full_runs = (section.to - section.from) / section.step / engine.run_length
     unsettled += check_close_entries(engine, max(full_runs - 1, 0) * engine.run_length)

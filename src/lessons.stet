@@ -3,18 +3,21 @@ import ./curve { Argument, Curve, Fine, Places, fine, fine_places, fine_unit }
 import ./digits { with_point }
 import ./inverse { true_x }
 import ./layout { backward_example_lines, example_lines }
+import ./range { Range, whole }
 import ./reading { correction, fraction_of_step, stated_error }
 import ./rows { argument_text, places_of }
 import ./spacing { Section }
 import ./x_errors { XError }
 
-pub fn title(curve: Curve, places: Places) -> Text {
-  subject = match curve {
+pub fn title(range: Range, places: Places) -> Text {
+  subject = match range.curve {
     :log => "COMMON LOGARITHMS"
     :sin => "SINES OF DEGREES"
   }
 
-  "{subject} TO {places.with_noun("PLACE", "PLACES")}"
+  name = "{subject} TO {places.with_noun("PLACE", "PLACES")}"
+  if range == whole(range.curve) { return name }
+  "{name}, FROM {shortest(range.from)} TO {shortest(range.to)}"
 }
 
 pub const instruction_lines = 13

@@ -2,7 +2,10 @@ import ./curve { fine_one, one }
 
 const section = Section { from: 11 * one / 10, to: 21 * one / 10, step: one / 100, bend: 45 }
 
-expect title(:sin, 1) == "SINES OF DEGREES TO 1 PLACE"
+expect title(whole(:sin), 1) == "SINES OF DEGREES TO 1 PLACE"
+
+expect title(Range { curve: :log, from: 2 * one, to: 22 * one / 10 }, 7)
+  == "COMMON LOGARITHMS TO 7 PLACES, FROM 2 TO 2.2"
 
 expect heading(2, section)
   == "Section 2: x from 1.1 to 2.1 in steps of 0.01. Error at most 1.45 units."

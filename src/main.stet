@@ -5,6 +5,7 @@ import system
 import ./curve { Curve, Places }
 import ./design { Design, TooLong, within_limit }
 import ./printer
+import ./range { Range, whole }
 
 // Prints a correctly rounded table for hand use. FUNCTION is log, for common logarithms of 1 to 10,
 // or sin, for sines of 0 to 90 degrees.
@@ -21,7 +22,7 @@ type PageLimit = Int where it >= 1
 
 fn main() -> u8 {
   options = cli.read<Options>("tablemaker") catch e { return cli.report(e) }
-  print_table(options) catch e {
+  print_table(options, whole(options.function)) catch e {
     return match e {
       TooLong(refusal) => report(1, explain(options, refusal))
       io.Error(reason) => report(3, "the table is incomplete: {reason.text()}")
@@ -31,17 +32,15 @@ fn main() -> u8 {
   0
 }
 
-fn print_table(options: Options) {
+fn print_table(options: Options, range: Range) {
   // A table that fits the organizer's own limit is never refused, and is printed once.
-  spec fits = Design(options.function, options.places, options.backwards).pages <= options.pages
+  spec fits = Design(range, options.places, options.backwards).pages <= options.pages
   claim (fails TooLong { .. }) == not fits
   claim if succeeds { printer.print.calls.size == 1 }
   claim before printer.print(table, _) { table.pages <= options.pages }
-  claim before printer.print(table, _) {
-    table.is_for(options.function, options.places, options.backwards)
-  }
+  claim before printer.print(table, _) { table.is_for(range, options.places, options.backwards) }
 
-  table = within_limit(options.function, options.places, options.pages, options.backwards)
+  table = within_limit(range, options.places, options.pages, options.backwards)
   io.with_stdout(add => printer.print(table, add))
 }
 

@@ -15,12 +15,12 @@ pub fn print<E>(design: Design, add: fn([u8]) fails E) {
 
   claim if succeeds { send_page.calls.size == design.pages }
 
-  title = lessons.title(design.curve, design.places)
+  title = lessons.title(design.range, design.places)
   var page = Page(), page_number = 1
   start_page(edit page, title, page_number, design.pages)
-  page.write_paragraph(lessons.instructions(design.curve, design.places))
+  page.write_paragraph(lessons.instructions(design.range.curve, design.places))
   if design.x_errors is some(errors) {
-    page.write_paragraph(lessons.backward_instructions(design.curve, design.places, errors))
+    page.write_paragraph(lessons.backward_instructions(design.range.curve, design.places, errors))
   }
 
   for index, part in design.parts {

@@ -1,5 +1,7 @@
 // These tests read the printed pages as a person would, and know nothing of how they were laid out.
 import ./curve { Curve, Places, fine, fine_places, fine_unit, max_places, one }
+import ./helpers { Mark, between }
+import ./range { whole }
 
 data Row { x: Int, entry: Int, difference: Int?, step: Int, error_hundredths: Int }
 
@@ -50,7 +52,7 @@ fn true_value(curve: Curve, x: Int, places: Size) -> Int {
 
 test "the pages read back as every row's correct entry and difference" {
   (curve, places) = (each(Curve.all), each(1..=6))
-  rows = read_rows(printed(Design(curve, places)))
+  rows = read_rows(printed(Design(whole(curve), places)))
   expect rows[0].x == curve.first
   for index, row in rows {
     expect row.entry == true_value(curve, row.x, places)
@@ -63,9 +65,25 @@ test "the pages read back as every row's correct entry and difference" {
   }
 }
 
+type FewPlaces = Int where 1 <= it <= 6
+
+test "a part has exactly the whole table's rows from its start to its end" (
+  curve: Curve,
+  places: FewPlaces,
+  a: Mark,
+  b: Mark,
+) {
+  range = between(curve, a, b) else return
+  rows = read_rows(printed(Design(range, places)))
+  expect rows.map(row => (row.x, row.entry, row.difference))
+    == read_rows(printed(Design(whole(curve), places)))
+      .filter(row => range.from <= row.x <= range.to)
+      .map(row => (row.x, row.entry, if row.x == range.to { none } else { row.difference }))
+}
+
 test "reading between any two rows stays within the stated error" {
   (curve, places) = (each(Curve.all), each(1..=5))
-  for row in read_rows(printed(Design(curve, places))) {
+  for row in read_rows(printed(Design(whole(curve), places))) {
     difference = row.difference else continue
     for hundredths in [7, 49, 50, 81] {
       answer = row.entry + (hundredths * difference + 50) / 100
@@ -76,7 +94,7 @@ test "reading between any two rows stays within the stated error" {
 }
 
 test "prints as many pages as were designed, and each fits the paper" {
-  design = Design(each(Curve.all), each(1..=8), backwards: each(false, true))
+  design = Design(whole(each(Curve.all)), each(1..=8), backwards: each(false, true))
   text = printed(design)
   pages = text.split(form_feed).list()
   expect pages.size == design.pages
@@ -92,12 +110,12 @@ fn printed_panel(design: Design, part_index: Int, panel_index: Int) -> Text {
   part = design.parts[part_index]
   (section, panel) = (part.section, part.placement.panel(panel_index))
   from = section.from + panel.first_row * section.step
-  var engine = Engine(design.curve, design.places, section.step, from, section.to)
+  var engine = Engine(design.range.curve, design.places, section.step, from, section.to)
   var entries = List.filled(min(panel.rows, (section.to - from) / section.step) + 1, 0)
   engine.fill(edit entries)
 
   var page = Page()
-  start_page(edit page, lessons.title(design.curve, design.places), panel.page, design.pages)
+  start_page(edit page, lessons.title(design.range, design.places), panel.page, design.pages)
   if panel_index == 0 {
     for _ in page_head_lines..part.placement.lines_above { page.write_line("") }
   }
@@ -122,7 +140,7 @@ fn check_example(design: Design, text: Str, rows: [Row]) {
   expect number(lines[2][0], 2) == hundredths and number(lines[2][2], 0) == difference
   expect number(lines[2][4].trim_suffix(","), 2) == hundredths * difference
   expect lines[2][6] == "+{added}"
-  expect lines[3][0] == design.curve.name and number(lines[3][1], 12) == x
+  expect lines[3][0] == design.range.curve.name and number(lines[3][1], 12) == x
   expect number(lines[3][2], design.places) == row.entry + added
 }
 
@@ -158,7 +176,7 @@ fn check_backward_example(design: Design, text: Str, rows: [Row]) {
 
   half = fine_unit(places_in(truth)) / 2
   for (offset, is_above) in [(-half, false), (half, true)] {
-    halfway = design.curve.fine_value(fine_number(truth) + offset).in_units(design.places)
+    halfway = design.range.curve.fine_value(fine_number(truth) + offset).in_units(design.places)
     expect halfway.is_at_least(value) == is_above
   }
 }
@@ -166,8 +184,8 @@ fn check_backward_example(design: Design, text: Str, rows: [Row]) {
 test "in every table, each section's first, middle and last pages read back" {
   set_time_limit(120s)
   backwards = each(false, true)
-  design = Design(each(Curve.all), each(1..=max_places), backwards)
-  (curve, places) = (design.curve, design.places)
+  design = Design(whole(each(Curve.all)), each(1..=max_places), backwards)
+  (curve, places) = (design.range.curve, design.places)
   for index, part in design.parts {
     last = part.placement.panel_count() - 1
     for panel_index in Set.of([0, last / 2, last]) {

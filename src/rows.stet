@@ -12,6 +12,7 @@ pub type RowFormat {
   pub readonly curve: Curve,
   pub readonly places: Places,
   pub readonly section: Section,
+  pub readonly closes_table: Bool,  // whether the section has a row at its own end
   pub readonly step_places: Size,
   argument_unit: Int,  // an argument's last printed place
   own_digits: Size,    // how many of an entry's digits are always printed
@@ -27,11 +28,17 @@ pub type RowFormat {
   // A line of full columns fits across the page.
   claim @columns * (@width + divider.size) - divider.size <= page_width
 
-pub fn RowFormat.new(curve: Curve, places: Places, section: Section) -> RowFormat {
+pub fn RowFormat.new(
+  curve: Curve,
+  places: Places,
+  section: Section,
+  closes_table: Bool,
+) -> RowFormat {
   claim result.curve == curve and result.places == places and result.section == section
+  claim result.closes_table == closes_table
 
   step_places = places_of(section.step)
-  argument_width = argument_text(last_row(curve, section), step_places).size
+  argument_width = argument_text(last_row(section, closes_table), step_places).size
   entry_width = max(places + 2, "{curve.name} x".size)
 
   // Two roundings add less than 1 to a difference, so it's no more than its bound's ceiling.
@@ -49,6 +56,7 @@ pub fn RowFormat.new(curve: Curve, places: Places, section: Section) -> RowForma
     curve,
     places,
     section,
+    closes_table,
     step_places,
     argument_unit: Int(10).pow(argument_places - step_places),
     own_digits,
@@ -66,12 +74,12 @@ pub fn RowFormat.new(curve: Curve, places: Places, section: Section) -> RowForma
 fn columns_within_page(width: Int) -> Int { (page_width + divider.size) / (width + divider.size) }
 
 // Only the last section has a row at its own end, which closes the table.
-fn last_row(curve: Curve, section: Section) -> Argument {
-  if section.to == curve.last { section.to } else { section.to - section.step }
+fn last_row(section: Section, closes_table: Bool) -> Argument {
+  if closes_table { section.to } else { section.to - section.step }
 }
 
 pub fn RowFormat.row_count(self) -> Int {
-  (last_row(@curve, @section) - @section.from) / @section.step + 1
+  (last_row(@section, @closes_table) - @section.from) / @section.step + 1
 }
 
 // The fewest places that show x exactly.

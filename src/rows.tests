@@ -6,8 +6,12 @@ fn RowFormat.text(self, panel: Panel, entries: [Int]) -> List<Text> {
 }
 
 test "leading digits appear at the top of a column, and where they change" {
-  format =
-    RowFormat(:log, 5, Section { from: 11 * one / 10, to: 2 * one, step: one / 100, bend: 45 })
+  format = RowFormat(
+    :log,
+    5,
+    Section { from: 11 * one / 10, to: 2 * one, step: one / 100, bend: 45 },
+    closes_table: false,
+  )
   panel = Panel { page: 1, first_row: 13, rows: 7, height: 4 }
   expect format.text(panel, [8991, 9342, 9691, 10037, 10380, 10721, 11059, 11394]) == [
     "   x   log x   d |    x   log x   d",
@@ -20,7 +24,8 @@ test "leading digits appear at the top of a column, and where they change" {
 }
 
 test "the table's last row has no difference" {
-  format = RowFormat(:sin, 4, Section { from: 0, to: 90 * one, step: one, bend: 39 })
+  format =
+    RowFormat(:sin, 4, Section { from: 0, to: 90 * one, step: one, bend: 39 }, closes_table: true)
   expect format.row_count() == 91
   expect format.text(Panel { page: 1, first_row: 88, rows: 3, height: 3 }, [9994, 9998, 10000]) == [
     " x  sin x   d",

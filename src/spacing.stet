@@ -1,7 +1,8 @@
-// Divides a curve's range into sections, each with the widest rows that its bend allows.
+// Divides a table's range into sections, each with the widest rows that its bend allows.
 import ./calculus { Column, Spot, chord_theorem, largest_bend }
 import ./curve { Argument, Curve, Places, Step, one }
 import ./interval { Interval }
+import ./range { Range }
 import ./ratio { Ratio, fraction }
 import ./reading { Bend, stated_error }
 
@@ -49,10 +50,10 @@ spec fn is_answer_within(column: Column, reader: Reading, hundredths: Int) -> Bo
   truth.at_least(100 * answer - hundredths, 100) and truth.at_most(100 * answer + hundredths, 100)
 }
 
-// The sections follow one another from the start of the curve's range, and stop at `end`.
-pub spec fn reach(found: [Section], curve: Curve, end: Int) -> Bool {
-  if found.is_empty() { return end == curve.first }
-  found[0].from == curve.first
+// The sections follow one another from `start`, and stop at `end`.
+pub spec fn reach(found: [Section], start: Int, end: Int) -> Bool {
+  if found.is_empty() { return end == start }
+  found[0].from == start
     and found[found.size - 1].to == end
     and every k in 1..found.size { found[k].from == found[k - 1].to }
 }
@@ -62,19 +63,20 @@ const round_steps: List<Step> =
   List.filled_by(37, k => [10, 5, 2][k % 3] * one / Int(10).pow(k / 3 + 1))
 
 // The spacing may change at every multiple of the widest step: each tenth, or each whole degree.
-pub fn sections(curve: Curve, places: Places) -> List<Section> {
-  claim reach(result, curve, curve.last)
+pub fn sections(range: Range, places: Places) -> List<Section> {
+  claim reach(result, range.from, range.to)
   claim every section in result { section.from % section.step == 0 }
   claim every section in result {
-    if chord_theorem(curve) { section.keeps_stated_error(curve, places) }
+    if chord_theorem(range.curve) { section.keeps_stated_error(range.curve, places) }
   } by {
-    bend_gives_stated_error(section, curve, places)
+    bend_gives_stated_error(section, range.curve, places)
   }
 
-  var found = List<Section>(), from = curve.first
-  while from < curve.last {
-    invariant curve.first <= from <= curve.last and from % curve.widest_step == 0
-    invariant reach(found, curve, from)
+  curve = range.curve
+  var found = List<Section>(), from = range.from
+  while from < range.to {
+    invariant range.from <= from <= range.to and from % curve.widest_step == 0
+    invariant reach(found, range.from, from)
     invariant if chord_theorem(curve) {
       every section in found { section.allows_for_bend(curve, places) }
     }
