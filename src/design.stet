@@ -24,11 +24,11 @@ pub type Design {
   claim every part in @parts { part.placement.backwards == (@x_errors is not none) }
   claim after_instructions(@x_errors).lines_used <= page_lines
   // The errors in x cover the whole range, and each allows for every section's stated error.
-  claim if @x_errors is some(lines) { lines_reach(lines, @range.curve, @range.curve.last) }
+  claim if @x_errors is some(lines) { lines_reach(lines, @range.from, @range.to) }
   claim if @x_errors is some(lines) {
     every line in lines {
       every part in @parts {
-        line.allows_for(@range.curve, @places, stated_error(part.section.bend))
+        line.allows_for(@range, @places, stated_error(part.section.bend))
       }
     }
   }
@@ -77,7 +77,7 @@ pub fn Design.new(range: Range, places: Places, backwards: Bool = false) -> Desi
   claim result.is_for(range, places, backwards)
 
   planned = sections(range, places)
-  x_errors = if backwards { errors_in_x(range.curve, places, largest_error(planned)) } else { none }
+  x_errors = if backwards { errors_in_x(range, places, largest_error(planned)) } else { none }
   var position = after_instructions(x_errors), parts = List<Part>()
   if position.lines_used > page_lines { panic("the instructions don't fit on one page") }
   for count, section in planned {
@@ -154,7 +154,7 @@ pub proof fn Design.keeps_listed_errors(self, part: Part, line: XError, reader: 
   forwards = Reading { x, entry, difference, past: found - x, added: value - entry }
   reading.backwards_undoes_forwards(value - entry, difference, parts, scale, found - x, column.step)
   prove part.section.is_as_instructed(column, forwards)
-  line.encloses_true_x(@range.curve, @places, stated_error(part.section.bend), found, value)
+  line.encloses_true_x(@range, @places, stated_error(part.section.bend), found, value)
 }
 
 // `fallback` is the most accurate smaller table that does fit. `forwards_only` has the places that

@@ -34,11 +34,11 @@ pub spec fn encloses(curve: Curve, places: Int, value: Int, x: Int, error: Int) 
 }
 
 // Both curves rise, so the true x is no less than an x that has a smaller value, and no more than
-// one that has a larger. It's never beyond the table's ends.
-spec fn is_from(curve: Curve, places: Int, value: Int, x: Int) -> Bool {
+// one that has a larger. It's never beyond the whole table's ends, but may be beyond a part's.
+pub spec fn is_from(curve: Curve, places: Int, value: Int, x: Int) -> Bool {
   x <= fine(curve.first) or curve.true_fine_value(x).in_units(places).at_most(value, 1)
 }
 
-spec fn is_up_to(curve: Curve, places: Int, value: Int, x: Int) -> Bool {
+pub spec fn is_up_to(curve: Curve, places: Int, value: Int, x: Int) -> Bool {
   x >= fine(curve.last) or curve.true_fine_value(x).in_units(places).at_least(value, 1)
 }

@@ -2,42 +2,47 @@
 part of x_errors
 
 // If the curve at x is within `stated` hundredths of a value, that value's true x is within the
-// line's error of x.
+// line's error of x. Past the end of a part, that takes another reason.
 pub proof fn XError.encloses_true_x(
   self,
-  curve: Curve,
+  range: Range,
   places: Places,
   stated: Hundredths,
   x: Argument,
   value: Int,
 ) {
+  spec curve = range.curve
   spec at_x = curve.true_value(x).in_units(places)
 
-  require is_concave(curve), stated > 0, @allows_for(curve, places, stated)
-  require x <= @to, curve.first <= x <= curve.last
+  require is_concave(curve), stated > 0, @allows_for(range, places, stated)
+  require x <= @to, curve.first <= x <= range.to
   require at_x.at_least(100 * value - stated, 100), at_x.at_most(100 * value + stated, 100)
 
-  claim encloses(curve, places, value, fine(x), @error)
+  claim is_from(curve, places, value, fine(x) - @error)
+  claim if fine(x) + @error <= fine(range.to) { is_up_to(curve, places, value, fine(x) + @error) }
 
   (below, above) = (fine(x) - @error, fine(x) + @error)
   here = curve.true_fine_value(fine(x))
   if below > fine(curve.first) {
-    @rises_as_much_earlier(curve, places, stated, below)
+    @rises_as_much_earlier(range, places, stated, below)
     rise_passes_value(curve.true_fine_value(below), here, places, stated, value)
   }
 
-  if above < fine(curve.last) {
-    @rises_as_much_earlier(curve, places, stated, fine(x))
+  if above <= fine(range.to) {
+    @rises_as_much_earlier(range, places, stated, fine(x))
     rise_passes_value(here, curve.true_fine_value(above), places, stated, value)
   }
 }
 
-proof fn XError.rises_as_much_earlier(self, curve: Curve, places: Places, stated: Int, x: Int) {
-  require is_concave(curve), @allows_for(curve, places, stated)
-  require fine(curve.first) <= x <= fine(@to), x + @error <= fine(curve.last)
+proof fn XError.rises_as_much_earlier(self, range: Range, places: Places, stated: Int, x: Int) {
+  spec curve = range.curve
+
+  require is_concave(curve), @allows_for(range, places, stated)
+  require fine(curve.first) <= x <= fine(@to), x + @error <= fine(range.to)
+
   claim true_rise(curve, places, x, @error).at_least(stated, 1)
 
-  later = min(fine(@to), fine(curve.last) - @error)
+  later = min(fine(@to), fine(range.to) - @error)
   prove calculus.earlier_rises_as_much(curve, Stretches {
     earlier: x,
     later,
