@@ -146,32 +146,40 @@ pub fn worked_example(
   ]
 }
 
-// Reads the worked example's answer backwards. Where entries repeat, that starts from a later row.
+// Reads the worked example's answer backwards. Where entries repeat, that starts from a later row,
+// which in a part may be the closing one.
 pub fn backward_example(
   curve: Curve,
   places: Places,
   number: Int,
   section: Section,
   entries: [Int],
+  closes_table: Bool = false,
 ) -> [Text; backward_example_lines] {
   value = Example(number, section, entries).answer
   row = entries.find_last_where(entry => entry <= value) else panic("the example has a row")
-  next = entries.get(row + 1) else panic("the first panel has an entry above the example's answer")
-  (units, difference) = (value - entries[row], next - entries[row])
+  units = value - entries[row]
   row_x = section.from + row * section.step
   row_name = argument_text(row_x, places_of(section.step))
 
-  fraction_places = "{difference}".size
-  scale = Int(10).pow(fraction_places)
-  parts = fraction_of_step(units, difference, scale)
+  (quotient, parts, fraction_places) = if closes_table and row_x == section.to {
+    ("no d, so add nothing", 0, 0)
+  } else {
+    next =
+      entries.get(row + 1) else panic("the first panel has an entry above the example's answer")
+    difference = next - entries[row]
+    digits = "{difference}".size
+    share = fraction_of_step(units, difference, Int(10).pow(digits))
+    ("{units} / {difference}, rounded", share, digits)
+  }
+
   fraction = with_point("{parts}", fraction_places)
-  found = fine(row_x) + fine(section.step) * parts / scale
+  found = fine(row_x) + fine(section.step) * parts / Int(10).pow(fraction_places)
   x_places = fraction_places + places_of(section.step)
   truth = true_x(curve, places, value, x_places + 2)
 
   // A count has no commas, as in column d. With them, the finest tables' lines wouldn't fit.
   distance = "{units} {if units == 1 { "unit" } else { "units" }}"
-  quotient = "{units} / {difference}, rounded"
   sum = "{row_name} + {fraction} * {shortest(section.step)}"
   width = width_of_labels(max(quotient.size, sum.size))
   [

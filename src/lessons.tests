@@ -88,6 +88,17 @@ test "a backward example starts from the last of the entries that repeat" {
   ]
 }
 
+test "a backward example that reaches a part's closing row adds nothing" {
+  degrees = Section { from: 80 * one, to: 85 * one, step: one, bend: 1 }
+  expect backward_example(:sin, 1, 1, degrees, [10, 10, 10, 10, 10, 10], closes_table: true) == [
+    "",
+    "Backwards: 1.0 is 0 units past the row for 85.",
+    "    no d, so add nothing            0",
+    "    85 + 0 * 1                      85",
+    "    true x, to 2 more places        90.00",
+  ]
+}
+
 // The expected digits come from mpmath.
 test "a long backward example lines up by its longest label" {
   finest = Section { from: 0, to: 3 * one, step: one / 2_000_000, bend: 50 }

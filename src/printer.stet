@@ -116,7 +116,9 @@ fn write_panel(
     page.write_paragraph(lessons.worked_example(curve, places, section_number, section, entries))
     if placement.backwards {
       page.write_paragraph(
-        lessons.backward_example(curve, places, section_number, section, entries)
+        lessons.backward_example(
+          curve, places, section_number, section, entries, format.closes_table,
+        )
       )
     }
   }

@@ -1,7 +1,7 @@
 // These tests read the printed pages as a person would, and know nothing of how they were laid out.
 import ./curve { Curve, Places, fine, fine_places, fine_unit, max_places, one }
 import ./helpers { Mark, between }
-import ./range { whole }
+import ./range { Range, whole }
 
 data Row { x: Int, entry: Int, difference: Int?, step: Int, error_hundredths: Int }
 
@@ -157,16 +157,25 @@ fn check_backward_example(design: Design, text: Str, rows: [Row]) {
   lines = examples.lines().map(line => line.words().list())
   value = number(lines[3][2], design.places)
   row = rows.last_where(row => row.entry <= value) else panic("the example's row is on its page")
-  difference = row.difference else panic("the example is between two rows")
-  (units, digits) = (value - row.entry, "{difference}".size)
-  expect units < difference
+  units = value - row.entry
   expect lines[6][0] == "Backwards:" and lines[6][1] == lines[3][2] and lines[6][3] == "{units}"
   expect number(lines[6][9].trim_suffix("."), 12) == row.x
-  expect lines[7][0] == "{units}" and lines[7][2] == "{difference},"
+
+  var digits = 0, parts = 0
+  if row.difference is some(difference) {
+    expect units < difference
+    expect lines[7][0] == "{units}" and lines[7][2] == "{difference}," and lines[7].size == 5
+    digits = "{difference}".size
+    parts =
+      units.mul_div(Int(10).pow(digits), difference, :half_up) else panic("it's below the scale")
+  } else {
+    expect design.range != whole(design.range.curve)
+    expect units == 0 and lines[7].join(" ") == "no d, so add nothing 0"
+  }
 
   scale = Int(10).pow(digits)
-  parts = units.mul_div(scale, difference, :half_up) else panic("it's below the scale")
-  (fraction, step, found, truth) = (lines[7][4], lines[8][4], lines[8][5], lines[9][6])
+  (fraction, step, found, truth) =
+    (lines[7][lines[7].size - 1], lines[8][4], lines[8][5], lines[9][6])
   expect number(fraction, digits) == parts and places_in(fraction) == digits
   expect number(lines[8][0], 12) == row.x
     and lines[8][2] == fraction
@@ -174,18 +183,24 @@ fn check_backward_example(design: Design, text: Str, rows: [Row]) {
   expect fine_number(found) == fine(row.x) + fine(row.step) / scale * parts
   expect places_in(found) == digits + places_in(step) and places_in(truth) == places_in(found) + 2
 
+  curve = design.range.curve
   half = fine_unit(places_in(truth)) / 2
   for (offset, is_above) in [(-half, false), (half, true)] {
-    halfway = design.range.curve.fine_value(fine_number(truth) + offset).in_units(design.places)
+    x = fine_number(truth) + offset
+
+    // The values 0 and 1 are at the curve's own ends, and there's no halfway point beyond those.
+    if x < fine(curve.first) or x > fine(curve.last) {
+      expect value == if is_above { Int(10).pow(design.places) } else { 0 }
+      continue
+    }
+
+    halfway = curve.fine_value(x).in_units(design.places)
     expect halfway.is_at_least(value) == is_above
   }
 }
 
-test "in every table, each section's first, middle and last pages read back" {
-  set_time_limit(120s)
-  backwards = each(false, true)
-  design = Design(whole(each(Curve.all)), each(1..=max_places), backwards)
-  (curve, places) = (design.range.curve, design.places)
+fn check_sections(range: Range, places: Places, backwards: Bool) {
+  (curve, design) = (range.curve, Design(range, places, backwards))
   for index, part in design.parts {
     last = part.placement.panel_count() - 1
     for panel_index in Set.of([0, last / 2, last]) {
@@ -199,7 +214,7 @@ test "in every table, each section's first, middle and last pages read back" {
       var entry = true_value(curve, x, places)
       for row in rows {
         expect row.x == x and row.entry == entry
-        expect (row.difference is none) == (x == curve.last)
+        expect (row.difference is none) == (x == range.to)
         difference = row.difference else continue
         x += row.step
         entry = true_value(curve, x, places)
@@ -208,5 +223,25 @@ test "in every table, each section's first, middle and last pages read back" {
 
       if panel_index == last { expect x == part.section.to }
     }
+  }
+}
+
+test "in every table, each section's first, middle and last pages read back" {
+  set_time_limit(120s)
+  check_sections(whole(each(Curve.all)), each(1..=max_places), backwards: each(false, true))
+}
+
+test "so do those of a part" (curve: Curve, places: Places, a: Mark, b: Mark, backwards: Bool) {
+  set_time_limit(120s)
+  check_sections(between(curve, a, b) else return, places, backwards)
+}
+
+// Entries repeat in these, so an example's answer can be the closing row's.
+test "so do those of every short part with few places" {
+  set_time_limit(120s)
+  (curve, places, length) = (each(Curve.all), each(1..=4), each(1, 2, 5, 19))
+  for start in 0..=90 - length {
+    range = between(curve, start, start + length) else panic("they differ")
+    check_sections(range, places, backwards: true)
   }
 }
