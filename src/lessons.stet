@@ -50,10 +50,13 @@ pub fn instructions(curve: Curve, places: Places) -> [Text; instruction_lines] {
 pub const backward_instruction_lines = 9
 
 // The lines that follow the instructions, in a table that's also read backwards.
-pub fn backward_instructions(curve: Curve, places: Places, errors: [XError]) -> List<Text> {
+pub fn backward_instructions(range: Range, places: Places, errors: [XError]) -> List<Text> {
   claim result.size == backward_instruction_lines + errors.size
 
-  beyond_the_table = match curve {
+  // A larger value would lead to the closing row, and to an x that's far outside its listed error.
+  stops_short = range.last_entry(places) < Int(10).pow(places)
+  limit = if stops_short { " (up to the last entry)" } else { "" }
+  beyond_the_table = match range.curve {
     :log => [
       "For other logs, add or subtract 1s to reach 0 to 1. Move the point of x, and of",
       "its error, one place right for each 1 subtracted, or left for each 1 added.",
@@ -66,7 +69,7 @@ pub fn backward_instructions(curve: Curve, places: Places, errors: [XError]) -> 
 
   prose: List<Text> = [
     "",
-    "To read backwards, from a value of {places.with_noun("place", "places")} to its x:",
+    "To read backwards, from a value of {places.with_noun("place", "places")}{limit} to its x:",
     "  1. Find the last row whose entry is not above your value.",
     "  2. Count the units from that entry to your value.",
     "  3. Divide by the row's d, and round to as many places as d has digits.",
