@@ -1,28 +1,32 @@
-// tablemaker FUNCTION --places N --pages N [--backwards]
+// tablemaker FUNCTION --places N --pages N [--from X] [--to X] [--backwards]
 import cli
 import io
 import system
 import ./curve { Curve, Places }
 import ./design { Design, TooLong, within_limit }
 import ./printer
-import ./range { Range, whole }
+import ./range { Range, parse_end }
 
 // Prints a correctly rounded table for hand use. FUNCTION is log, for common logarithms of 1 to 10,
-// or sin, for sines of 0 to 90 degrees.
+// or sin, for sines of 0 to 90 degrees. To print just a part, give --from, --to or both. X is a
+// whole number of tenths for log, such as 2.5, or of degrees for sin.
 data Options {
   function: Curve,
   places: Places,    // decimal places in each entry
   pages: PageLimit,  // the most pages to print, instructions included
+  from: Text?,       // start at this x, and not at 1 or 0
+  to: Text?,         // end at this x, and not at 10 or 90
   backwards: Bool,   // add instructions, errors and examples for finding x from its value
 }
 
-Options is cli.Cli { function as "FUNCTION" }
+Options is cli.Cli { function as "FUNCTION", from as "--from X", to as "--to X" }
 
 type PageLimit = Int where it >= 1
 
 fn main() -> u8 {
   options = cli.read<Options>("tablemaker") catch e { return cli.report(e) }
-  print_table(options, whole(options.function)) catch e {
+  range = chosen_range(options) catch e { return cli.report(e) }
+  print_table(options, range) catch e {
     return match e {
       TooLong(refusal) => report(1, explain(options, refusal))
       io.Error(reason) => report(3, "the table is incomplete: {reason.text()}")
@@ -31,6 +35,34 @@ fn main() -> u8 {
 
   0
 }
+
+fn chosen_range(options: Options) -> Range {
+  claim if succeeds { result.curve == options.function }
+
+  curve = options.function
+  start = if options.from is some(text) { parse_end(curve, text) } else { curve.first }
+  end = if options.to is some(text) { parse_end(curve, text) } else { curve.last }
+  (from, to) = match (start, end) {
+    (some(a), some(b)) => (a, b)
+    (none, some(_)) => fail not_an_end(curve, "--from")
+    (some(_), none) => fail not_an_end(curve, "--to")
+    (none, none) => fail not_an_end(curve, "--from and --to")
+  }
+
+  if from < to { return Range { curve, from, to } }
+  if options.to is none { fail wrong("--from must be below the table's end") }
+  if options.from is none { fail wrong("--to must be above the table's start") }
+  fail wrong("--from must be below --to")
+}
+
+fn not_an_end(curve: Curve, names: Str) -> cli.Error {
+  match curve {
+    :log => wrong("{names} must be a whole number of tenths from 1 to 10")
+    :sin => wrong("{names} must be a whole number of degrees from 0 to 90")
+  }
+}
+
+fn wrong(message: Str) -> cli.Error { cli.invalid("tablemaker", system.unquoted_line(message)) }
 
 fn print_table(options: Options, range: Range) {
   // A table that fits the organizer's own limit is never refused, and is printed once.

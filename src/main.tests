@@ -18,6 +18,11 @@ const sin_5_backwards: Str = embed "expected/sin-5-backwards.txt"
 const sin_2_backwards: Str = embed "expected/sin-2-backwards.txt"
 const sin_1_backwards: Str = embed "expected/sin-1-backwards.txt"
 const sin_4: Str = embed "expected/sin-4.txt"
+const log_7_part: Str = embed "expected/log-7-from-2-to-2.2.txt"
+const sin_5_part: Str = embed "expected/sin-5-from-20-to-60.txt"
+const log_5_start: Str = embed "expected/log-5-to-1.1.txt"
+const sin_4_end: Str = embed "expected/sin-4-from-45.txt"
+const log_4_backwards: Str = embed "expected/log-4-backwards.txt"
 
 test "prints the owner's sample tables, to the letter" with scenarios {
   (arguments, pages) = each(
@@ -26,6 +31,11 @@ test "prints the owner's sample tables, to the letter" with scenarios {
     ("sin --places 2 --pages 9 --backwards", sin_2_backwards),
     ("sin --places 1 --pages 2 --backwards", sin_1_backwards),
     ("sin --places 4 --pages 1", sin_4),
+    ("log --places 7 --pages 2 --from 2 --to 2.2", log_7_part),
+    ("sin --places 5 --pages 2 --from 20 --to 60.0", sin_5_part),
+    ("log --places 5 --pages 1 --to 1.10", log_5_start),
+    ("sin --places 4 --pages 1 --from 45", sin_4_end),
+    ("log --places 4 --pages 3 --from 1 --to 10 --backwards", log_4_backwards),
   )
   with_tool(() => {
     expect run_command(arguments) == CommandResult { exit_code: 0, stdout: pages }
@@ -36,6 +46,22 @@ test "the help describes --backwards" with scenarios {
   with_tool(() => {
     help = run_command("--help").stdout
     expect help.contains("--backwards") and help.contains("finding x from its value")
+  })
+}
+
+test "the help describes --from and --to" with scenarios {
+  with_tool(() => {
+    help = run_command("--help").stdout
+    expect help.contains("--from X") and help.contains("--to X") and help.contains("of tenths")
+  })
+}
+
+test "giving the whole range is the same as giving neither option" with scenarios {
+  (function, first, last) = each(("log", "1.0", "10"), ("sin", "0", "90.00"))
+  ends = each("--from {first}", "--to {last}", "--to {last} --from {first}")
+  command = "{function} --places 5 --pages {each(3, 4)} {each("", "--backwards")}"
+  with_tool(() => {
+    expect run_command("{command} {ends}") == run_command(command)
   })
 }
 
@@ -71,6 +97,40 @@ test "a refusal counts the backward lines, and says if the table fits without th
   with_tool(() => {
     expect run_command("{arguments} --backwards")
       == CommandResult { exit_code: 1, stderr: "tablemaker: {message}\n" }
+  })
+}
+
+test "a refusal counts and offers tables of the same range" with scenarios {
+  (arguments, message) = each(
+    (
+      "log --places 7 --pages 4 --from 2 --to 3",
+      "log to 7 places won't fit: it needs 5 pages, and the limit is 4. A table to 6 places fits, in 2 pages.",
+    ),
+    (
+      "log --places 7 --pages 2 --from 2 --to 2.2 --backwards",
+      "log to 7 places won't fit: it needs 3 pages, and the limit is 2. A table to 6 places fits, in 1 page. Without --backwards, a table to 7 places fits, in 2 pages.",
+    ),
+  )
+  with_tool(() => {
+    expect run_command(arguments)
+      == CommandResult { exit_code: 1, stderr: "tablemaker: {message}\n" }
+  })
+}
+
+test "a wrong range names the options at fault" with scenarios {
+  (arguments, message) = each(
+    ("log --from 2.05", "--from must be a whole number of tenths from 1 to 10"),
+    ("log --from 2 --to 10.1", "--to must be a whole number of tenths from 1 to 10"),
+    ("sin --from -1 --to 5", "--from must be a whole number of degrees from 0 to 90"),
+    ("sin --from 0.5 --to x", "--from and --to must be a whole number of degrees from 0 to 90"),
+    ("sin --from 45 --to 45", "--from must be below --to"),
+    ("log --from 3 --to 2.9", "--from must be below --to"),
+    ("log --from 10", "--from must be below the table's end"),
+    ("sin --to 0", "--to must be above the table's start"),
+  )
+  with_tool(() => {
+    expect run_command("{arguments} --places 5 --pages 4")
+      == CommandResult { exit_code: 2, stderr: "tablemaker: {message} (see --help)\n" }
   })
 }
 

@@ -1,5 +1,5 @@
 // The stretch of a curve that a table lists: all of it, or just a part.
-import ./curve { Argument, Curve, Places }
+import ./curve { Argument, Curve, Places, one }
 
 // Its ends are tenths or whole degrees, which are rows of every whole table.
 pub data Range { curve: Curve, from: Argument, to: Argument }
@@ -14,4 +14,20 @@ pub fn Range.last_entry(self, places: Places) -> Int {
   claim @curve.rounds_to(@to, places, result)
 
   @curve.rounded(@to, places).to_integer().to_int() else panic("18 places fit in an Int")
+}
+
+// Reads a plain decimal number. Returns none unless a table of this curve can start or end there.
+pub fn parse_end(curve: Curve, text: Str) -> Argument? {
+  claim if result is some(x) {
+    curve.first <= x <= curve.last and x % curve.widest_step == 0
+  }
+
+  (before_point, after_point) = text.cut('.')
+  units = try before_point.parse_digits(10)
+  fraction = after_point else "0"
+  tenths = try (try fraction.bytes.first()).to_digit(10)
+  if units > curve.last / one or fraction.bytes[1..].any(digit => digit != '0') { return none }
+
+  x = units * one + tenths * (one / 10)
+  if curve.first <= x <= curve.last and x % curve.widest_step == 0 { x } else { none }
 }
