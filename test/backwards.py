@@ -11,7 +11,7 @@ from reader import HEADING, RANGES, is_true_x_within, read_pages, read_rows, rou
 
 # Table.find_x and the checks of other values do what these sentences say.
 INSTRUCTIONS = """
-To read backwards, from a value of {places} to its x:
+To read backwards, from a value of {places}{limit} to its x:
   1. Find the last row whose entry is not above your value.
   2. Count the units from that entry to your value.
   3. Divide by the row's d, and round to as many places as d has digits.
@@ -35,13 +35,17 @@ def numbers(match):
 
 
 class Table:
-    def __init__(self, function, places):
+    def __init__(self, function, places, part=None):
         self.function, self.places, self.unit = function, places, Decimal(10) ** -places
-        pages = read_pages(function, places, backwards=True)
+        self.first, self.last = map(Decimal, part or RANGES[function])
+        pages = read_pages(function, places, backwards=True, part=part)
         self.panels = [panel for page in pages for panel in page.split("\nSection ")[1:]]
         self.sections = {numbers(HEADING.match(panel)) for panel in self.panels}
+        self.first_entry, self.last_entry = self.rows(0)[0][1], self.rows(-1)[-1][1]
         instructions = INSTRUCTIONS.format(
-            places=f"{places} place{'s' * (places > 1)}", other_values=OTHER_VALUES[function]
+            places=f"{places} place{'s' * (places > 1)}",
+            limit=" (up to the last entry)" * (self.last_entry < 1),
+            other_values=OTHER_VALUES[function],
         )
         self.listed = pages[0].split(instructions)[1].partition("\nSection ")[0].splitlines()
         self.errors = [numbers(ERROR_LINE.fullmatch(line)) for line in self.listed]
@@ -68,18 +72,19 @@ class Table:
 def modeled_list(table):
     """Works out the list from the rule's words, trying every width for every piece."""
     function, piece = table.function, PIECE[table.function]
-    first, last = map(Decimal, RANGES[function])
+    first, last = table.first, table.last
     needed = max(error for *_, error in table.sections) * table.unit
     widths = [Decimal(digit).scaleb(power) for power in range(-20, 2) for digit in (1, 2, 5)]
 
     def rise(upper, width):
         start = upper if upper + width <= last else last - width
+        start = max(start, Decimal(RANGES[function][0]))
         return true_value(function, start + width) - true_value(function, start)
 
     def error(upper):
         return next(width for width in widths if rise(upper, width) >= needed)
 
-    uppers = [first + k * piece for k in range(1, 91)]
+    uppers = [first + k * piece for k in range(1, int((last - first) / piece) + 1)]
     for width, pieces in itertools.groupby(uppers, error):
         pieces = list(pieces)
         start, end = (pieces[0] - piece).normalize(), pieces[-1].normalize()
@@ -88,18 +93,18 @@ def modeled_list(table):
 
 def values_to_try(table):
     """Every value of a short table. In a longer one, those around each tenth or degree."""
-    whole = 10**table.places
+    values = range(int(table.first_entry / table.unit), int(table.last_entry / table.unit) + 1)
     if table.places <= 5:
-        return range(whole + 1)
+        return values
     first, piece = RANGES[table.function][0], PIECE[table.function]
     edges = [int(true_value(table.function, first + k * piece) / table.unit) for k in range(91)]
     offsets = {sign * round(1.3**k) for k in range(50) for sign in (1, -1)} | {0}
-    return {edge + offset for edge in edges for offset in offsets if 0 <= edge + offset <= whole}
+    return {edge + offset for edge in edges for offset in offsets if edge + offset in values}
 
 
-def check_table(function, places):
-    table = Table(function, places)
-    assert table.listed == list(modeled_list(table)), (function, places)
+def check_table(function, places, part=None):
+    table = Table(function, places, part)
+    assert table.listed == list(modeled_list(table)), (function, places, part)
     for units in values_to_try(table):
         value = units * table.unit
         for x in {table.find_x(value, halves) for halves in (ROUND_HALF_UP, ROUND_HALF_DOWN)}:
@@ -108,7 +113,7 @@ def check_table(function, places):
             # Floating point settles the x that aren't close to their error, in the shorter tables.
             rough_error = abs(ROUGH_INVERSE[function](float(value)) - float(x))
             if places > 10 or rough_error > 0.99 * float(error):
-                assert is_true_x_within(function, value, x, error), (function, value)
+                assert is_true_x_within(function, value, x, error), (function, part, value)
 
 
 def check_other_values():
@@ -136,8 +141,9 @@ def check_product_in_the_guide():
     assert (x, logs.error_at(x)) == (Decimal("1.59199"), Decimal("0.0001"))
 
 
-for function in ["log", "sin"]:
-    for places in range(1, 13):
-        check_table(function, places)
-check_other_values()
-check_product_in_the_guide()
+if __name__ == "__main__":
+    for function in ["log", "sin"]:
+        for places in range(1, 13):
+            check_table(function, places)
+    check_other_values()
+    check_product_in_the_guide()

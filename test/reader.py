@@ -14,7 +14,7 @@ EXAMPLE = re.compile(
 )
 BACKWARD_EXAMPLE = re.compile(
     r"\n\nBackwards: (\S+) is (\d+) (units?) past the row for (\S+)\.\n"
-    r"(    \2 / (\d+), rounded +)(\S+)\n"
+    r"(    (?:\2 / (\d+), rounded|no d, so add nothing) +)(\S+)\n"
     r"(    \4 \+ \7 \* (\S+) +)(\S+)\n"
     r"(    true x, to 2 more places +)(\S+)\n\n"
 )
@@ -74,19 +74,22 @@ def check_backward_example(function, unit, step, rows, panel):
     value, units, noun, row_x, label_1, d, fraction, label_2, factor, found, label_3, truth = printed
     assert value == EXAMPLE.search(panel)[9]
     x, entry, difference = [row for row in rows if row[1] <= Decimal(value)][-1]
-    assert entry + difference * unit > Decimal(value), "the row is on a later page"
-    assert (row_x, int(d), factor) == (f"{x:f}", difference, f"{step:f}")
+    assert (row_x, d and int(d), factor) == (f"{x:f}", difference, f"{step:f}")
     assert int(units) * unit == Decimal(value) - entry and (noun == "unit") == (units == "1")
-    assert fraction == f"{rounded(Decimal(units) / difference, Decimal(10) ** -len(d)):f}"
+    if difference is None:
+        assert units == fraction == "0"
+    else:
+        assert entry + difference * unit > Decimal(value), "the row is on a later page"
+        assert fraction == f"{rounded(Decimal(units) / difference, Decimal(10) ** -len(d)):f}"
     assert Decimal(found) == x + Decimal(fraction) * step
-    assert places_in(found) == len(d) + places_in(factor) == places_in(truth) - 2
+    assert places_in(found) == len(d or "") + places_in(factor) == places_in(truth) - 2
     half = Decimal(10) ** -places_in(truth) / 2
     assert is_true_x_within(function, Decimal(value), Decimal(truth), half)
     labels = [label_1, label_2, label_3]
     assert set(map(len, labels)) == {max(34, *(len(label.rstrip()) for label in labels)) + 2}
 
 
-def check_page(function, places, page, backwards=False):
+def check_page(function, places, page, backwards=False, part=None):
     """Checks everything on a page. Returns its first row's x, and the x that should come next."""
     lines = page.splitlines()
     assert len(lines) <= 60 and max(map(len, lines)) <= 80, page
@@ -107,7 +110,7 @@ def check_page(function, places, page, backwards=False):
             assert x == expected and start <= x <= end, x
             assert entry == rounded(true_value(function, x), unit), x
             if difference is None:
-                assert x == RANGES[function][1]
+                assert x == (part or RANGES[function])[1]
                 return first, None
             expected = x + step
             assert entry + difference * unit == rounded(true_value(function, expected), unit), x
@@ -120,35 +123,38 @@ def check_page(function, places, page, backwards=False):
     return first, expected
 
 
-def start(function, places, backwards=False):
+def start(function, places, backwards=False, part=None):
+    """`part` is the first and last x, if it's not the whole table."""
     command = [os.environ["PROGRAM"], function, "--places", str(places), "--pages", "99999999"]
+    if part:
+        command += ["--from", str(part[0]), "--to", str(part[1])]
     return subprocess.Popen(command + ["--backwards"] * backwards, stdout=subprocess.PIPE)
 
 
-def read_pages(function, places, backwards=False):
-    with start(function, places, backwards) as process:
+def read_pages(function, places, backwards=False, part=None):
+    with start(function, places, backwards, part) as process:
         pages = process.stdout.read().decode().split("\f")
     assert process.returncode == 0
     return pages
 
 
-def check_whole_table(function, places, backwards=False):
-    pages = read_pages(function, places, backwards)
-    expected = RANGES[function][0]
+def check_whole_table(function, places, backwards=False, part=None):
+    pages = read_pages(function, places, backwards, part)
+    expected = (part or RANGES[function])[0]
     for number, page in enumerate(pages, 1):
         assert f"page {number} of {len(pages)}\n" in page
-        first, following = check_page(function, places, page, backwards)
+        first, following = check_page(function, places, page, backwards, part)
         assert first == expected
         expected = following
     assert expected is None
 
 
-def check_sample(function, places, interval, chunks=None, backwards=False):
+def check_sample(function, places, interval, chunks=None, backwards=False, part=None):
     """Checks the first and last pages, each section's opening, and a page in every `interval` chunks.
 
     Stops early after that many `chunks` of 1 MB, if it's given.
     """
-    with start(function, places, backwards) as process:
+    with start(function, places, backwards, part) as process:
         rest, pages, count = b"", 1, 0
         while count != chunks and (chunk := process.stdout.read(1 << 20)):
             pages += chunk.count(b"\f")
@@ -158,9 +164,9 @@ def check_sample(function, places, interval, chunks=None, backwards=False):
                 marks.append(len(text) - 1)
             for mark in marks:
                 page = text[text.rfind(b"\f", 0, mark) + 1:].partition(b"\f")[0]
-                check_page(function, places, page.decode(), backwards)
+                check_page(function, places, page.decode(), backwards, part)
             count += 1
     if count != chunks:
         assert process.returncode == 0
         assert f"page {pages} of {pages}\n" in rest.decode()
-        assert check_page(function, places, rest.decode(), backwards)[1] is None
+        assert check_page(function, places, rest.decode(), backwards, part)[1] is None
