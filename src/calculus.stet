@@ -134,6 +134,27 @@ pub spec fn earlier_rises_as_much(curve: Curve, pair: Stretches) -> Bool {
   not is_in_range or true_rise(curve, places, earlier, width).at_least(rise.top, rise.bottom)
 }
 
+// Within its table, a curve never falls. is_concave doesn't say so, since a Ratio can't be
+// negative.
+pub spec fn is_rising(curve: Curve) -> Bool {
+  opaque
+
+  every climb: Climb { later_is_as_high(curve, climb) }
+}
+
+// Two fine arguments, and a height in units of the last place.
+pub spec data Climb { earlier: Fine, later: Fine, height: Int, places: Places }
+
+pub spec fn later_is_as_high(curve: Curve, climb: Climb) -> Bool {
+  opaque
+
+  Climb { earlier, later, height, places } = climb
+  is_in_range = fine(curve.first) <= earlier <= later <= fine(curve.last)
+  not is_in_range
+    or not curve.true_fine_value(earlier).in_units(places).at_least(height, 1)
+    or curve.true_fine_value(later).in_units(places).at_least(height, 1)
+}
+
 pub proof fn is_within_more(a: Signed, limit: Ratio, more: Int) {
   require more >= 0, a.is_within(limit), limit.at_most(more, 1)
   claim a.is_within(fraction(more, 1))

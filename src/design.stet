@@ -1,5 +1,5 @@
 // A table's plan: its sections, their columns and their pages.
-import ./calculus { Column, chord_theorem, is_concave }
+import ./calculus { Column, chord_theorem, is_concave, is_rising }
 import ./curve { Argument, Curve, Places, fine }
 import ./inverse { encloses }
 import ./layout { Placement, Position, page_head_lines, page_lines }
@@ -15,10 +15,12 @@ pub data Part { section: Section, format: RowFormat, placement: Placement }
 pub type Design {
   pub readonly range: Range,
   pub readonly places: Places,
+  pub readonly last_entry: Int,
   pub readonly x_errors: List<XError>?,  // only in a table that's also read backwards
   pub readonly parts: List<Part>,
   pub readonly pages: Int,
 }
+  claim @range.curve.rounds_to(@range.to, @places, @last_entry)
   claim every part in @parts { part.is_sound(@range.curve, @places) }
   claim every part in @parts { part.format.closes_table == (part.section.to == @range.to) }
   claim every part in @parts { part.placement.backwards == (@x_errors is not none) }
@@ -31,6 +33,9 @@ pub type Design {
         line.allows_for(@range, @places, stated_error(part.section.bend))
       }
     }
+  }
+  claim if @x_errors is some(lines) {
+    every line in lines { line.allows_for_last_entry(@range, @places, @last_entry) }
   }
   // The sections cover the whole range, and the pages are counted to the end of the last one.
   claim @parts.last() is some(last)
@@ -77,13 +82,21 @@ pub fn Design.new(range: Range, places: Places, backwards: Bool = false) -> Desi
   claim result.is_for(range, places, backwards)
 
   planned = sections(range, places)
-  x_errors = if backwards { errors_in_x(range, places, largest_error(planned)) } else { none }
+  largest = largest_error(planned)
+  x_errors = if backwards { errors_in_x(range, places, largest) } else { none }
+  last_entry = range.last_entry(places)
+  if x_errors is some(lines)
+      and not lines.all(line => line.reaches_last_entry(range, places, last_entry)) {
+    panic("the last entry's true x is beyond its listed error")
+  }
+
   var position = after_instructions(x_errors), parts = List<Part>()
   if position.lines_used > page_lines { panic("the instructions don't fit on one page") }
   for count, section in planned {
     invariant parts.size == count and position == position_after(x_errors, parts, count)
     invariant every part in parts {
       part.is_sound(range.curve, places)
+        and stated_error(part.section.bend) <= largest
         and part.format.closes_table == (part.section.to == range.to)
         and part.placement.backwards == backwards
     }
@@ -93,7 +106,17 @@ pub fn Design.new(range: Range, places: Places, backwards: Bool = false) -> Desi
     parts.push(Part { section, format, placement })
   }
 
-  Design { range, places, x_errors, parts, pages: position.page }
+  proof if x_errors is some(lines) {
+    prove every line in lines {
+      every part in parts {
+        line.allows_for(range, places, stated_error(part.section.bend))
+      }
+    } by {
+      line.allows_for_less(range, places, largest, stated_error(part.section.bend))
+    }
+  }
+
+  Design { range, places, last_entry, x_errors, parts, pages: position.page }
 }
 
 fn largest_error(planned: [Section]) -> Hundredths {
@@ -139,12 +162,21 @@ pub spec fn BackwardReading.is_as_instructed(self, design: Design, section: Sect
     and (@found - @x) * @scale == @parts * section.step
 }
 
+// Their value is no more than the last entry, and if it's that, they take the closing row.
+pub spec fn BackwardReading.stops_at_last_entry(self, design: Design) -> Bool {
+  @value < design.last_entry or (@value == design.last_entry and @found == design.range.to)
+}
+
 // Whoever reads a value backwards as instructed is within the error of every line that has their x.
 pub proof fn Design.keeps_listed_errors(self, part: Part, line: XError, reader: BackwardReading) {
   require chord_theorem(@range.curve), is_concave(@range.curve)
   require @parts.has(part), @x_errors is some(lines) and lines.has(line)
   require reader.is_as_instructed(self, part.section), line.from <= reader.found <= line.to
-  require @range.curve.first <= reader.found <= @range.curve.last
+  require @range.from <= reader.found <= @range.to
+  require if @range.to < @range.curve.last {
+    is_rising(@range.curve) and reader.stops_at_last_entry(self)
+  }
+
   claim encloses(@range.curve, @places, reader.value, fine(reader.found), line.error)
 
   // Reading forwards from the x that was found gives the value back, so it's within the stated
@@ -155,6 +187,9 @@ pub proof fn Design.keeps_listed_errors(self, part: Part, line: XError, reader: 
   reading.backwards_undoes_forwards(value - entry, difference, parts, scale, found - x, column.step)
   prove part.section.is_as_instructed(column, forwards)
   line.encloses_true_x(@range, @places, stated_error(part.section.bend), found, value)
+  if @range.to < @range.curve.last and fine(found) + line.error > fine(@range.to) {
+    line.holds_past_end(@range, @places, @last_entry, found, value)
+  }
 }
 
 // `fallback` is the most accurate smaller table that does fit. `forwards_only` has the places that

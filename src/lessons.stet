@@ -50,13 +50,17 @@ pub fn instructions(curve: Curve, places: Places) -> [Text; instruction_lines] {
 pub const backward_instruction_lines = 9
 
 // The lines that follow the instructions, in a table that's also read backwards.
-pub fn backward_instructions(range: Range, places: Places, errors: [XError]) -> List<Text> {
+pub fn backward_instructions(
+  curve: Curve,
+  places: Places,
+  last_entry: Int,
+  errors: [XError],
+) -> List<Text> {
   claim result.size == backward_instruction_lines + errors.size
 
   // A larger value would lead to the closing row, and to an x that's far outside its listed error.
-  stops_short = range.last_entry(places) < Int(10).pow(places)
-  limit = if stops_short { " (up to the last entry)" } else { "" }
-  beyond_the_table = match range.curve {
+  limit = if last_entry < Int(10).pow(places) { " (up to the last entry)" } else { "" }
+  beyond_the_table = match curve {
     :log => [
       "For other logs, add or subtract 1s to reach 0 to 1. Move the point of x, and of",
       "its error, one place right for each 1 subtracted, or left for each 1 added.",

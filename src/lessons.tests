@@ -52,7 +52,7 @@ test "the backward instructions end with the errors in x" {
     XError { from: one, to: 14 * one / 10, error: fine_one / 20_000 },
     XError { from: 14 * one / 10, to: 10 * one, error: 10 * fine_one },
   ]
-  expect backward_instructions(whole(:log), 1, errors) == [
+  expect backward_instructions(:log, 1, 10, errors) == [
     "",
     "To read backwards, from a value of 1 place to its x:",
     "  1. Find the last row whose entry is not above your value.",
@@ -75,7 +75,7 @@ test "the backward instructions limit the value if the last entry is below 1" {
     (90, 18, "18 places"),
   )
   range = Range { curve: :sin, from: 20 * one, to: to * one }
-  expect backward_instructions(range, places, [])[1]
+  expect backward_instructions(:sin, places, range.last_entry(places), [])[1]
     == "To read backwards, from a value of {value} to its x:"
 }
 

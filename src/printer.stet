@@ -20,7 +20,9 @@ pub fn print<E>(design: Design, add: fn([u8]) fails E) {
   start_page(edit page, title, page_number, design.pages)
   page.write_paragraph(lessons.instructions(design.range.curve, design.places))
   if design.x_errors is some(errors) {
-    page.write_paragraph(lessons.backward_instructions(design.range, design.places, errors))
+    page.write_paragraph(
+      lessons.backward_instructions(design.range.curve, design.places, design.last_entry, errors)
+    )
   }
 
   for index, part in design.parts {

@@ -1,6 +1,6 @@
 // How far an x that's found by reading backwards can be from the true one.
 import big { power }
-import ./calculus { Stretches, is_concave, true_rise }
+import ./calculus { Climb, Stretches, is_concave, is_rising, true_rise }
 import ./curve { Argument, Fine, Places, fine, fine_places, fine_unit }
 import ./inverse { is_from, is_up_to }
 import ./range { Range }
@@ -14,14 +14,18 @@ pub data XError { from: Argument, to: Argument, error: Fine }
 
 // Over its error's width, at its upper end, the curve rises by at least this many hundredths.
 pub spec fn XError.allows_for(self, range: Range, places: Int, hundredths: Int) -> Bool {
+  opaque
+
   start = max(min(fine(@to), fine(range.to) - @error), fine(range.curve.first))
   true_rise(range.curve, places, start, @error).at_least(hundredths, 1)
 }
 
 // If a part's last entry was rounded up, its true x is past the part's end, where the curve is
 // flatter than anywhere that was measured. This says that it's still within the line's error.
-pub spec fn XError.allows_for_last_entry(self, range: Range, places: Places) -> Bool {
-  is_up_to(range.curve, places, range.last_entry(places), fine(range.to) + @error)
+pub spec fn XError.allows_for_last_entry(self, range: Range, places: Int, entry: Int) -> Bool {
+  opaque
+
+  @to < range.to or is_up_to(range.curve, places, entry, fine(range.to) + @error)
 }
 
 // The lines follow one another from `start`, and stop at `end`.
@@ -41,9 +45,6 @@ const round_widths: List<Fine> =
 pub fn errors_in_x(range: Range, places: Places, stated: Hundredths) -> List<XError> {
   claim lines_reach(result, range.from, range.to)
   claim every line in result { line.allows_for(range, places, stated) }
-  claim every line in result {
-    if line.to >= range.to { line.allows_for_last_entry(range, places) }
-  }
 
   // Both curves rise ever more slowly, so a width that was too small stays too small.
   var found = List<XError>(), choice = 0, from = range.from
@@ -60,10 +61,6 @@ pub fn errors_in_x(range: Range, places: Places, stated: Hundredths) -> List<XEr
     }
 
     from = to
-  }
-
-  if not found[found.size - 1].reaches_last_entry(range, places) {
-    panic("the last entry's true x is beyond its listed error")
   }
 
   found
@@ -87,10 +84,11 @@ fn rises_enough(
   hundredths.is_at_least(stated) else panic("the series is too rough for the rise")
 }
 
-fn XError.reaches_last_entry(self, range: Range, places: Places) -> Bool {
-  claim if result { @allows_for_last_entry(range, places) }
+pub fn XError.reaches_last_entry(self, range: Range, places: Places, entry: Int) -> Bool {
+  claim if result { @allows_for_last_entry(range, places, entry) }
 
   beyond = fine(range.to) + @error
-  beyond >= fine(range.curve.last)
-    or range.curve.fine_value(beyond).in_units(places).is_at_least(range.last_entry(places)) == true
+  @to < range.to
+    or beyond >= fine(range.curve.last)
+    or range.curve.fine_value(beyond).in_units(places).is_at_least(entry) == true
 }

@@ -51,11 +51,12 @@ fn modeled_rise(range: Range, x: F64, width: F64) -> F64 {
   }
 }
 
-fn check_against_model(range: Range, places: Places, stated: Hundredths) {
+fn check_against_model(range: Range, places: Places, stated: Hundredths) -> List<XError> {
   widths = List.filled_by(22, k => F64(10).powi(k - 20)).flat_map(w => [w, 2.0 * w, 5.0 * w])
   needed = F64(stated) / F64(10).powi(places + 2)
   var reached = range.from, previous: Fine = 0
-  for line in errors_in_x(range, places, stated) {
+  lines = errors_in_x(range, places, stated)
+  for line in lines {
     expect line.from == reached and line.error != previous
     for from in line.from..line.to by range.curve.widest_step {
       x = F64(from + range.curve.widest_step) / F64(one)
@@ -68,24 +69,27 @@ fn check_against_model(range: Range, places: Places, stated: Hundredths) {
   }
 
   expect reached == range.to
+  lines
 }
 
 test "each tenth or degree has the smallest round width that rises enough" {
-  check_against_model(whole(each(Curve.all)), each(1..=max_places), each(101, 150))
+  _ = check_against_model(whole(each(Curve.all)), each(1..=max_places), each(101, 150))
 }
 
 test "so does each of a part" (curve: Curve, places: Places, a: Mark, b: Mark) {
   range = between(curve, a, b) else return
-  check_against_model(range, places, each(101, 150))
+  _ = check_against_model(range, places, each(101, 150))
 }
 
 // The last line's error depends only on the end and the stated error, and those two stated errors
-// give every width that it can have. So no part makes errors_in_x panic at its last entry.
+// give every width that it can have. So no part fails the check in Design.new.
 test "wherever a part ends, its last entry's true x is within the last line's error" {
   set_time_limit(120s)
   (curve, places, stated) = (each(Curve.all), each(1..=max_places), each(101, 150))
   for end in 1..=90 {
-    check_against_model(between(curve, end - 1, end) else panic("they differ"), places, stated)
+    range = between(curve, end - 1, end) else panic("they differ")
+    line = check_against_model(range, places, stated)[0]
+    expect line.to == range.to and line.reaches_last_entry(range, places, range.last_entry(places))
   }
 }
 
@@ -93,6 +97,6 @@ test "an error that stops short of the last entry's true x is noticed" {
   // sin 85 rounds to 1.00, whose true x is 90.
   range = Range { curve: :sin, from: 80 * one, to: 85 * one }
   line = XError { from: range.from, to: range.to, error: 5 * fine_one }
-  expect line.reaches_last_entry(range, 2)
-  expect not XError { ..line, error: 2 * fine_one }.reaches_last_entry(range, 2)
+  expect line.reaches_last_entry(range, 2, 100)
+  expect not XError { ..line, error: 2 * fine_one }.reaches_last_entry(range, 2, 100)
 }

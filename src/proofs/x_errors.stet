@@ -2,7 +2,7 @@
 part of x_errors
 
 // If the curve at x is within `stated` hundredths of a value, that value's true x is within the
-// line's error of x. Past the end of a part, that takes another reason.
+// line's error of x. The next lemma covers an error that reaches past a part's end.
 pub proof fn XError.encloses_true_x(
   self,
   range: Range,
@@ -32,6 +32,41 @@ pub proof fn XError.encloses_true_x(
     @rises_as_much_earlier(range, places, stated, fine(x))
     rise_passes_value(here, curve.true_fine_value(above), places, stated, value)
   }
+}
+
+// A value below the last entry has its true x before the end. The last entry is read as the end
+// itself, and the line allows for that.
+pub proof fn XError.holds_past_end(
+  self,
+  range: Range,
+  places: Places,
+  last_entry: Int,
+  x: Argument,
+  value: Int,
+) {
+  spec curve = range.curve
+
+  require is_rising(curve), curve.rounds_to(range.to, places, last_entry)
+  require @allows_for_last_entry(range, places, last_entry)
+  require x <= @to, fine(x) + @error > fine(range.to)
+  require value < last_entry or (value == last_entry and x == range.to)
+
+  claim is_up_to(curve, places, value, fine(x) + @error)
+
+  above = fine(x) + @error
+  if value == last_entry or above >= fine(curve.last) { return }
+  looser_bound(curve.true_value(range.to).in_units(places), 2 * last_entry - 1, 2, value, 1)
+  prove calculus.later_is_as_high(curve, Climb {
+    earlier: fine(range.to),
+    later: above,
+    height: value,
+    places,
+  })
+}
+
+pub proof fn XError.allows_for_less(self, range: Range, places: Places, more: Int, less: Int) {
+  require @allows_for(range, places, more), less <= more
+  claim @allows_for(range, places, less)
 }
 
 proof fn XError.rises_as_much_earlier(self, range: Range, places: Places, stated: Int, x: Int) {
