@@ -55,7 +55,6 @@ pub proof fn XError.holds_past_end(
 
   above = fine(x) + @error
   if value == last_entry or above >= fine(curve.last) { return }
-  looser_bound(curve.true_value(range.to).in_units(places), 2 * last_entry - 1, 2, value, 1)
   prove calculus.later_is_as_high(curve, Climb {
     earlier: fine(range.to),
     later: above,
