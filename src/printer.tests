@@ -245,3 +245,13 @@ test "so do those of every short part with few places" {
     check_sections(range, places, backwards: true)
   }
 }
+
+// A part's start decides its examples' rows and fractions, and the finest ones nearly fill a line.
+test "wherever a part starts, each section's opening fits the page" {
+  set_time_limit(120s)
+  (curve, places, start) = (each(Curve.all), each(16..=max_places), each(0..90))
+  design = Design(between(curve, start, 90) else panic("they differ"), places, backwards: true)
+  for index in 0..design.parts.size {
+    expect printed_panel(design, index, 0).lines().all(line => line.size <= 80)
+  }
+}

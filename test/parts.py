@@ -19,7 +19,8 @@ def check_parts(function, places, marks):
     whole = rows_of(function, places)
     for start, end in marks:
         first, last = part = between(function, start, end)
-        wanted = [(x, entry, d if x < last else None) for x, entry, d in whole if first <= x <= last]
+        within = [row for row in whole if first <= row[0] <= last]
+        wanted = [(x, entry, d if x < last else None) for x, entry, d in within]
         assert rows_of(function, places, part) == wanted, (function, places, part)
         check_whole_table(function, places, backwards=True, part=part)
         check_table(function, places, part)
