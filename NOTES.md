@@ -34,7 +34,7 @@
 - Steps are 1, 2 or 5 times a power of ten, and at most 0.1 or one degree. They change only at
   tenths or whole degrees.
 - The instructions say how to bring any positive number, or the sine or cosine of any angle, into
-  the table's range.
+  the whole table's range. A part has the same words, though the result may be outside it.
 - The instructions count toward the page limit. Spare pages aren't used to make a table finer.
 - The row at which two sections meet is printed once, in the later one.
 - An entry is printed in full at the top of each group of ten rows, and where its shared digits change.

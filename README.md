@@ -7,6 +7,7 @@ writes tmp/main.
     tmp/main log --places 5 --pages 4 > logarithms.txt
     tmp/main sin --places 4 --pages 1
     tmp/main sin --places 5 --pages 4 --backwards
+    tmp/main log --places 7 --pages 5 --from 2 --to 3
 
 Pages are plain text, 80 characters by 60 lines, with form feeds between them. Print them in a
 fixed-width font. Here's the start of one section:
@@ -39,12 +40,35 @@ A closed pipe, as with `| head`, ends it quietly with 141.
 
 It writes about 100,000 pages a second, and holds only one page in memory.
 
+## Printing just a part
+`--from X` and `--to X` choose where a table starts and ends. Either may be given alone, and the
+other end is then the whole table's. Seven-place logarithms take 27 pages, but those from 2 to 3
+take 5:
+
+    $ tmp/main log --places 7 --pages 5 --from 2 --to 3
+    COMMON LOGARITHMS TO 7 PLACES, FROM 2 TO 3                           page 1 of 5
+
+X is a plain decimal number: a whole number of tenths from 1 to 10 for logarithms, or of degrees
+from 0 to 90 for sines. 2, 2.0 and 2.00 are the same. Any other X, or a start that isn't below the
+end, is a wrong command line. Giving the whole range is the same as giving neither option.
+
+A part has the whole table's rows and entries. Its sections are numbered from 1, each states the
+error for its own rows, and its last row has no d. Only its own pages count toward the limit, and a
+refusal offers tables of the same range:
+
+    $ tmp/main log --places 7 --pages 4 --from 2 --to 3
+    tablemaker: log to 7 places won't fit: it needs 5 pages, and the limit is 4. A table to 6 places fits, in 2 pages.
+
+With `--backwards`, the list of errors covers just the part, and only a value from its first entry
+to its last can be read. If that last entry is below 1, the instructions say to stop there. So for
+an exercise in multiplying, choose a range that has the product's digits as well as the factors'.
+
 ## Reading backwards
 With `--backwards`, the pages also say how to find x from its log, or an angle from its sine. The
 rows are the same. The first page gains instructions and a list of errors in x, and each section
 gains a second example, which reads the first one's answer backwards.
 
-Those lines count toward the page limit, and add at most one page to the figures above:
+Those lines count toward the page limit, and add at most one page to a whole table:
 
     $ tmp/main sin --places 5 --pages 3 --backwards
     tablemaker: sin to 5 places won't fit: it needs 4 pages, and the limit is 3. A table to 4 places fits, in 2 pages. Without --backwards, a table to 5 places fits, in 3 pages.
@@ -94,14 +118,14 @@ The prover has no real numbers, so the proofs start from four pieces of textbook
    that sum, in exact fractions, to 2^63 terms.
 2. An eighth difference is at most step^8 times the largest eighth derivative.
 3. A curve strays from a chord by at most step^2 / 8 times its largest second derivative.
-4. Within its table, each curve rises, and does so ever more slowly.
+4. Within its whole table, each curve rises, and does so ever more slowly.
 
 The last three are in src/calculus.stet, and 2 and 3 use the derivatives' formulas in
 src/curve.stet. src/inverse.stet uses the rising to say where a true x lies. The series and those
-formulas are only tested. How the three theorems are written down is checked only by reading: if one
+formulas are only tested. How those theorems are written down is checked only by reading: if one
 were wrong, the proofs that rest on it would still pass, and mean nothing.
 
-Given all four, for both functions and 1 to 18 places:
+Given all four, for both functions, 1 to 18 places, and whole tables or parts:
 
 - **Every entry that's passed to the code that sets the rows is correctly rounded,** and is the one
   for that row's x (from 1 and 2). This covers the interval arithmetic, the series' tails, the
@@ -116,14 +140,17 @@ Given all four, for both functions and 1 to 18 places:
   (from 1, 3 and 4). That's for a reader who rounds a half either way, and finds an x of up to 12
   decimal places. It covers section edges, repeated entries and the top of the table. The list has a
   line for every x, and where two meet, both errors hold. The longer x that the finest tables give
-  are only tested. So is that the printed instructions and list say this.
+  are only tested. So is that the printed instructions and list say this. In a part, it's for a
+  value from the first entry to the last, even if its true x is outside the part. That the last
+  entry's true x isn't too far past the end is checked on every call.
 - **The true x that's worked out for a value is correctly rounded** (from 1 and 4). That a backward
   example asks for the right value and places, and prints the answer, is only tested.
-- **The plan leaves out no row.** The sections cover the range with no gap or overlap, and each row
-  is planned onto exactly one page. That the printer sets each planned row is only tested.
+- **The plan leaves out no row.** The sections cover the table's range with no gap or overlap, and
+  each row is planned onto exactly one page. That the printer sets each planned row is only tested.
 - **A table is refused exactly when its planned pages are over the limit.** Only one that's within
-  the limit, and has the function, places and option that were asked for, is passed to the printer.
-  This and the next hold with `--backwards` too.
+  the limit, and has the function, places, range and option that were asked for, is passed to the
+  printer. This and the next hold with `--backwards` too. Reading the range from `--from` and `--to`
+  is only tested.
 - **The printer sends exactly the planned number of pages,** unless writing fails, and never more.
   There's one form feed between each two, and none inside one. A page has at most 60 lines, and a
   section's columns fit across 80 characters. That nothing but those pages reaches the output is
@@ -137,20 +164,26 @@ Each of these stops the program, so that nothing wrong is printed:
 - A number that's too wide for its column.
 - Series values that are less precise at a restart than the drift bound assumes, or too rough to
   settle an error in x or a true x.
+- A part whose last entry has its true x beyond the listed error. A test tries every end.
 - Instructions that don't fit on the first page, or a backward example whose row isn't on its page.
 
 ## What's only tested
-- **The series and the bounds.** The series are compared with other calculators. In every table, the
-  eighth differences and the bend are measured at the ends of the sections, against the program's
-  bounds.
+- **The series and the bounds.** The series are compared with other calculators. In every whole
+  table, the eighth differences and the bend are measured at the ends of the sections, against the
+  program's bounds.
 - **That rows are no closer than they need to be,** so that a table is planned no longer than its
-  bend requires. Every table's steps are compared with a model in floating point.
+  bend requires. Every whole table's steps are compared with a model in floating point.
+- **That a part has the whole table's steps,** and so the same rows. Generated parts are compared
+  with whole tables: their steps up to 18 places, and their printed rows up to 6. test/parts.py
+  compares chosen parts up to 8 places, and reads them forwards and backwards.
 - **The printed rows.** Python scripts read them as a person would, and use their own arithmetic.
-  They check every entry and difference up to 12 places, and sampled pages from start to end up to
-  16. At 17 and 18 places they read the first 20 MB, and only slow/largest.py goes to the end.
-- **The later sections of long tables.** In every table, Stet tests write each section's first,
-  middle and last pages, and read them back. From 13 places on, they also check the entries that
-  are close to halfway in one run of the engine at each section's end.
+  In whole tables, they check every entry and difference up to 12 places, and sampled pages from
+  start to end up to 16. At 17 and 18 places they read the first 20 MB, and only slow/largest.py
+  goes to the end.
+- **The later sections of long tables.** In every whole table and in generated parts, Stet tests
+  write each section's first, middle and last pages, and read them back. From 13 places on, they
+  also check the entries that are close to halfway in one run of the engine at the end of each
+  section of a whole table.
 - **The instructions.** test/instructions.py takes the unit, the choice of row, the sign and the
   identities from the printed words, follows them, and checks the answers. That includes sines and
   cosines from -720 to 720 degrees, and logarithms of very large and very small numbers.
@@ -158,8 +191,8 @@ Each of these stops the program, so that nothing wrong is printed:
   up to 5 places, and for values around each tenth or degree up to 12. It also tries other logs,
   negative sines and cosines. From 13 places on, Stet tests try values around the edges of the
   sections and of the list's lines.
-- **That each listed error is the smallest** that its rule allows. Every table's list is compared
-  with a model.
-- **The worked examples,** forwards and backwards. Every one in every table is worked again from its
-  printed rows.
+- **That each listed error is the smallest** that its rule allows. Every whole table's list is
+  compared with a model, and so are those of generated parts.
+- **The worked examples,** forwards and backwards. Every one in every whole table is worked again
+  from its printed rows, and so are those of generated parts and of short ones with few places.
 - **The tables that a refusal offers:** the smaller one, and the one without `--backwards`.
