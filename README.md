@@ -125,38 +125,39 @@ src/curve.stet. src/inverse.stet uses the rising to say where a true x lies. The
 formulas are only tested. How those theorems are written down is checked only by reading: if one
 were wrong, the proofs that rest on it would still pass, and mean nothing.
 
-Given all four, for both functions, 1 to 18 places, and whole tables or parts:
+Given all four, these hold for both functions, 1 to 18 places, whole tables or parts, and with or
+without `--backwards`:
 
-- **Every entry that's passed to the code that sets the rows is correctly rounded,** and is the one
-  for that row's x (from 1 and 2). This covers the interval arithmetic, the series' tails, the
-  three-word sums, the engine's drift, its restarting in time, and the entries that are close to
-  halfway. Turning the numbers into digits and columns is only tested.
+- **Every entry that's worked out for a row is correctly rounded** (from 1 and 2). This covers the
+  interval arithmetic, the series' tails, the three-word sums, the engine's drift, its restarting in
+  time, and the entries that are close to halfway.
 - **Reading between two rows stays within the section's stated error,** which is never above 1.5
-  units (from 1 and 3). That's for a reader who multiplies the difference by the exact fraction of a
-  step, rounds a half either way, and adds it to the entry, for any number of up to 12 decimal
-  places. Longer numbers, which the finest tables call for, are only tested. So is that the printed
-  instructions and headings say this.
+  units (from 1 and 3). The reader uses the exact fraction of a step, and may round a half either
+  way.
 - **Reading an exact value backwards finds an x that's within its listed error of the true one**
-  (from 1, 3 and 4). That's for a reader who rounds a half either way, and finds an x of up to 12
-  decimal places. It covers section edges, repeated entries and the top of the table. The list has a
-  line for every x, and where two meet, both errors hold. The longer x that the finest tables give
-  are only tested. So is that the printed instructions and list say this. In a part, it's for a
-  value from the first entry to the last, even if its true x is outside the part. That the last
-  entry's true x isn't too far past the end is checked on every call.
-- **The true x that's worked out for a value is correctly rounded** (from 1 and 4). That a backward
-  example asks for the right value and places, and prints the answer, is only tested.
+  (from 1, 3 and 4). That's for any value from the first entry to the last, even where entries
+  repeat or the true x is outside a part. The reader may round a half either way. The list has a
+  line for every x, and where two lines meet, both errors hold. One case is checked on every call
+  instead: a part's last entry, whose true x may be past the part's end.
+- **The true x that's worked out for a value is correctly rounded** (from 1 and 4).
 - **The plan leaves out no row.** The sections cover the table's range with no gap or overlap, and
-  each row is planned onto exactly one page. That the printer sets each planned row is only tested.
-- **A table is refused exactly when its planned pages are over the limit.** Only one that's within
-  the limit, and has the function, places, range and option that were asked for, is passed to the
-  printer. This and the next hold with `--backwards` too. Reading the range from `--from` and `--to`
-  is only tested.
+  each row is planned onto exactly one page.
+- **A table is refused exactly when its planned pages are over the limit.** Otherwise the printer
+  gets the plan for the table that was asked for.
 - **The printer sends exactly the planned number of pages,** unless writing fails, and never more.
   There's one form feed between each two, and none inside one. A page has at most 60 lines, and a
-  section's columns fit across 80 characters. That nothing but those pages reaches the output is
-  only tested.
+  section's columns fit across 80 characters.
 
-The proofs are about runs that don't panic. That none does, and that each ends, is only tested.
+The proofs leave these out, so they're only tested:
+
+- **An x of more than 12 decimal places,** read forwards or found backwards. Reading backwards gives
+  such an x from 12 places on for logarithms, and from 14 for sines. So in the finest tables, most
+  readings are outside the proof.
+- **What the pages say.** That's each row's x, digits and d, that every planned row is printed, and
+  the instructions, headings, list of errors and worked examples.
+- **The command around the table:** reading the options, a refusal's message, the exit codes, and
+  that nothing but the pages reaches the output.
+- **That every run ends, and doesn't panic.** The proofs say nothing of a run that panics.
 
 ## What's checked at run time
 Each of these stops the program, so that nothing wrong is printed:
