@@ -23,6 +23,8 @@ const sin_5_part: Str = embed "expected/sin-5-from-20-to-60.txt"
 const log_5_start: Str = embed "expected/log-5-to-1.1.txt"
 const sin_4_end: Str = embed "expected/sin-4-from-45.txt"
 const log_4_backwards: Str = embed "expected/log-4-backwards.txt"
+const log_5_part_backwards: Str = embed "expected/log-5-from-1.5-to-2-backwards.txt"
+const sin_3: Str = embed "expected/sin-3.txt"
 
 test "prints the owner's sample tables, to the letter" with scenarios {
   (arguments, pages) = each(
@@ -36,6 +38,9 @@ test "prints the owner's sample tables, to the letter" with scenarios {
     ("log --places 5 --pages 1 --to 1.10", log_5_start),
     ("sin --places 4 --pages 1 --from 45", sin_4_end),
     ("log --places 4 --pages 3 --from 1 --to 10 --backwards", log_4_backwards),
+    ("sin --places 5 --pages 9 --from 20 --to 60", sin_5_part),
+    ("log --places 5 --pages 1 --from 1.50 --to 2 --backwards", log_5_part_backwards),
+    ("sin --places 3 --pages 1 --from 0 --to 90", sin_3),
   )
   with_tool(() => {
     expect run_command(arguments) == CommandResult { exit_code: 0, stdout: pages }

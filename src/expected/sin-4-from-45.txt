@@ -4,7 +4,7 @@ Every entry is correctly rounded. Read down each column. Where an entry's first
 digits are blank, take them from the nearest full entry above it. Column d is
 the difference to the next entry, in units of 0.0001.
 
-To read between rows:
+To read between rows (only for x from 45 to 90):
   1. Find the last row whose x is not above your number.
   2. Work out exactly what fraction of a step your number is past that row.
   3. Multiply the row's d by that fraction, and round to a whole number.
