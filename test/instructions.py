@@ -1,25 +1,28 @@
 #!/usr/bin/env python3
 """Follows a table's printed instructions to the letter, and checks the answers that they lead to.
 
-The unit, the choice of row, the sign and the identities all come from the page. A sentence that's
-reworded has to be taught to this reader too.
+The unit, the numbers that may be read, the choice of row, the sign and the identities all come from
+the page. A sentence that's reworded has to be taught to this reader too.
 """
 import bisect
 import itertools
 import math
+import random
 import re
 from decimal import ROUND_HALF_DOWN, ROUND_HALF_UP, Decimal
 from typing import NamedTuple
 
+from parts import between
 from reader import HEADING, RANGES, read_pages, read_rows, start, true_value
 
 INSTRUCTIONS = re.compile(
-    r"(?P<subject>COMMON LOGARITHMS|SINES OF DEGREES) TO (?P<places>\d+) PLACES? page 1 of \d+ "
+    r"(?P<subject>COMMON LOGARITHMS|SINES OF DEGREES) TO (?P<places>\d+) PLACES?"
+    r"(?:, FROM (?P<title_from>[\d.]+) TO (?P<title_to>[\d.]+))? page 1 of \d+ "
     # read_rows does what these sentences say.
     r"Every entry is correctly rounded\. Read down each column\. Where an entry's first digits are "
     r"blank, take them from the nearest full entry above it\. "
     r"Column d is the difference to the next entry, in units of (?P<unit>[\d.]+)\. "
-    r"To read between rows: "
+    r"To read between rows(?: \(only for x from (?P<from>[\d.]+) to (?P<to>[\d.]+)\))?: "
     r"1\. Find the (?P<row>.*?) your number\. "
     r"2\. Work out exactly what fraction of a step your number is past that row\. "
     r"3\. Multiply the row's d by that fraction, and round to a whole number\. "
@@ -117,8 +120,17 @@ def bring_into_table(table, identities, wanted, argument):
     raise AssertionError(f"the instructions give no way to find {wanted} {argument}")
 
 
-def follow_instructions(function, places, pages, beyond_the_table):
-    opening = " ".join(pages[0].partition("\nSection ")[0].split())
+def numbers_outside(function, part):
+    """The whole table's numbers that a part lacks: at each tenth or degree, and just beside it."""
+    (first, last), (lowest, highest) = part or RANGES[function], RANGES[function]
+    marks = [between(function, mark, mark)[0] for mark in range(91)]
+    near = [x + Decimal(past) for x in marks for past in ("-1e-20", "0", "1e-20")]
+    return [x for x in near if lowest <= x < first or last < x <= highest]
+
+
+def follow_instructions(function, places, pages, beyond_the_table, part=None):
+    """Each answer is within its error, unless the page rightly says that the number is outside."""
+    opening = " ".join(re.split(r"\nSection |\nTo read backwards", pages[0])[0].split())
     said = INSTRUCTIONS.fullmatch(opening)
     assert said, opening
     assert (SUBJECTS[said["subject"]], int(said["places"])) == (function, places)
@@ -126,21 +138,29 @@ def follow_instructions(function, places, pages, beyond_the_table):
 
     rows = list(rows_on(pages))
     xs = [row.x for row in rows]
+    first, last = part or RANGES[function]
 
     def look_up(x):
-        """Yields an answer and its stated error, for each way of rounding a half."""
+        """Yields an answer and its stated error, for each way of rounding a half.
+
+        Yields nothing if the instructions say that they aren't for this x.
+        """
+        if said["from"] and not Decimal(said["from"]) <= x <= Decimal(said["to"]):
+            assert not first <= x <= last, f"{x} is turned away, but is from {first} to {last}"
+            return
         row = rows[FIND_ROW[said["row"]](xs, x)]
         fraction = (x - row.x) / row.step
         assert 0 <= fraction < 1, f"{x} isn't a fraction of a step past {row.x}"
+        assert row.difference is not None or x == row.x, f"{x} is past the closing row, {row.x}"
         product = row.difference * fraction if fraction else fraction
         for halves in (ROUND_HALF_UP, ROUND_HALF_DOWN):
             yield row.entry + sign * product.quantize(1, halves) * unit, row.error * unit
 
-    between = [row.x + row.step * part / 100 for row in rows[:-1] for part in (1, 50, 99)]
-    for x in xs + between:
+    between_rows = [row.x + row.step * share / 100 for row in rows[:-1] for share in (1, 50, 99)]
+    for x in xs + between_rows + numbers_outside(function, part):
         truth = true_value(function, x)
         for answer, error in look_up(x):
-            assert abs(answer - truth) <= error, (function, places, x)
+            assert abs(answer - truth) <= error, (function, places, part, x)
 
     identities = [
         [read_side(side) for side in identity.split(" = ")]
@@ -154,19 +174,39 @@ def follow_instructions(function, places, pages, beyond_the_table):
         x, times, added = bring_into_table(function, identities, wanted, argument)
         truth = Decimal(FUNCTIONS[wanted](float(argument)))
         for answer, error in look_up(x):
-            assert abs(times * answer + added - truth) <= error, (places, wanted, argument)
+            assert abs(times * answer + added - truth) <= error, (places, part, wanted, argument)
+
+    assert (said["from"], said["to"]) == (said["title_from"], said["title_to"]), opening
 
 
-def first_page(function, places):
-    with start(function, places) as process:
+def first_page(function, places, backwards, part):
+    with start(function, places, backwards, part) as process:
         return process.stdout.read(81 * 60 + 1).decode().partition("\f")[0]
 
 
+def check_instructions(function, places, backwards=False, part=None):
+    if places <= 6:
+        pages, questions = read_pages(function, places, backwards, part), ANY_ARGUMENT[function]
+    else:
+        pages, questions = [first_page(function, places, backwards, part)], []
+    follow_instructions(function, places, pages, questions, part)
+
+
+draw = random.Random(1)
 for function in ["log", "sin"]:
-    for places in range(1, 7):
-        follow_instructions(function, places, read_pages(function, places), ANY_ARGUMENT[function])
-    for places in range(7, 19):
-        follow_instructions(function, places, [first_page(function, places)], [])
+    for places in range(1, 19):
+        check_instructions(function, places)
+
+    # Each tenth or degree starts a part and ends one, and other parts are drawn at random.
+    marks = [(0, end) for end in range(1, 91)] + [(mark, 90) for mark in range(90)]
+    marks += [sorted(draw.sample(range(91), 2)) for _ in range(180)]
+    for ends in marks:
+        places, backwards = draw.randint(1, 18), draw.choice([False, True])
+        check_instructions(function, places, backwards, between(function, *ends))
 
 # An obtuse angle's cosine, as in solving a triangle.
 follow_instructions("sin", 4, read_pages("sin", 4), [("cos", Decimal(120))])
+
+# This cosine is sin 80, which is past the part's end.
+part = (20, 60)
+follow_instructions("sin", 5, read_pages("sin", 5, part=part), [("cos", Decimal(10))], part)
