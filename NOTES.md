@@ -1,16 +1,12 @@
 # Notes
 
 ## Open questions about the spec
-1. Is the new wording right for reading a part backwards? By today's words, a value above a part's
-   last entry leads to the closing row, where the reader adds nothing. So in a part from 2 to 3, the
-   log of 8 would give 3, with a small listed error. That breaks rule 7, so such a part's backward
-   instructions now ask for a value "(up to the last entry)". Nothing else on its pages differs.
-2. Is the backward example right when it lands on a part's closing row? No sample shows one. It says
-   "no d, so add nothing", as described below.
+None.
 
 ## Rules that must always hold
 1. Every entry that I read is the true value, correctly rounded.
-2. When I read between rows as instructed, my answer is within the error that its section states.
+2. When I read between rows as instructed, on a whole table or a part, either my answer is within
+   the error that its section states, or I've been told that my number is outside these pages.
 3. I never get more pages than I allowed, or a page over 80 characters by 60 lines, with or without
    `--backwards`. If the table won't fit, I'm told so and nothing is printed.
 4. Every number in the range has a row to start from: no row is missing or printed twice.
@@ -51,6 +47,8 @@
   steps are the whole table's, its sections count from 1 and state the errors of their own rows, and
   the row at its end closes its last section, with no d.
 - Each page's title ends with the range, without trailing zeros, unless that's the whole range.
+- A part's instructions name both of its ends as the title does, even if only one was given: "To
+  read between rows (only for x from 20 to 60):". The whole range has no such words.
 - Only the part's pages count toward the limit. A refusal counts and offers tables of the same
   range, and doesn't name it.
 

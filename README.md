@@ -59,6 +59,13 @@ refusal offers tables of the same range:
     $ tmp/main log --places 7 --pages 4 --from 2 --to 3
     tablemaker: log to 7 places won't fit: it needs 5 pages, and the limit is 4. A table to 6 places fits, in 2 pages.
 
+A part can't answer for a number outside its range, so its instructions name both ends:
+
+    To read between rows (only for x from 20 to 60):
+
+That x is the one that you look up, after moving the point or changing the angle. These pages give
+cos 40, which is sin 50, but not cos 10, which is sin 80.
+
 With `--backwards`, the list of errors covers just the part, and only a value from its first entry
 to its last can be read. If that last entry is below 1, the instructions say to stop there. So for
 an exercise in multiplying, choose a range that has the product's digits as well as the factors'.
@@ -187,7 +194,8 @@ Each of these stops the program, so that nothing wrong is printed:
   section of a whole table.
 - **The instructions.** test/instructions.py takes the unit, the choice of row, the sign and the
   identities from the printed words, follows them, and checks the answers. That includes sines and
-  cosines from -720 to 720 degrees, and logarithms of very large and very small numbers.
+  cosines from -720 to 720 degrees, and logarithms of very large and very small numbers. It
+  reads generated parts too, which have to turn away exactly the numbers that are outside them.
 - **Reading backwards from the pages.** test/backwards.py follows the instructions for every value
   up to 5 places, and for values around each tenth or degree up to 12. It also tries other logs,
   negative sines and cosines. From 13 places on, Stet tests try values around the edges of the

@@ -23,8 +23,15 @@ pub fn title(range: Range, places: Places) -> Text {
 pub const instruction_lines = 13
 
 // The lines that open the first page.
-pub fn instructions(curve: Curve, places: Places) -> [Text; instruction_lines] {
-  beyond_the_table = match curve {
+pub fn instructions(range: Range, places: Places) -> [Text; instruction_lines] {
+  // A number past a part's end would lead to the closing row, and to a wrong answer.
+  limit = if range == whole(range.curve) {
+    ""
+  } else {
+    " (only for x from {shortest(range.from)} to {shortest(range.to)})"
+  }
+
+  beyond_the_table = match range.curve {
     :log => "For other numbers, move the point: log 10x = log x + 1."
     :sin => "Other angles: sin (180 - x) = sin x, sin (-x) = -sin x, cos x = sin (90 - x)."
   }
@@ -35,7 +42,7 @@ pub fn instructions(curve: Curve, places: Places) -> [Text; instruction_lines] {
     "digits are blank, take them from the nearest full entry above it. Column d is",
     "the difference to the next entry, in units of {with_point("1", places)}.",
     "",
-    "To read between rows:",
+    "To read between rows{limit}:",
     "  1. Find the last row whose x is not above your number.",
     "  2. Work out exactly what fraction of a step your number is past that row.",
     "  3. Multiply the row's d by that fraction, and round to a whole number.",

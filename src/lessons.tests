@@ -28,7 +28,7 @@ test "a section of one row has an example too" {
 
 // test/instructions.py follows these words, and checks where they lead.
 test "the instructions, word for word" {
-  expect instructions(:log, 5) == [
+  expect instructions(whole(:log), 5) == [
     "",
     "Every entry is correctly rounded. Read down each column. Where an entry's first",
     "digits are blank, take them from the nearest full entry above it. Column d is",
@@ -43,7 +43,7 @@ test "the instructions, word for word" {
     "bend of the curve, the rounding of the entries and your rounding in step 3.",
     "For other numbers, move the point: log 10x = log x + 1.",
   ]
-  expect instructions(:sin, 5).last()
+  expect instructions(whole(:sin), 5).last()
     == "Other angles: sin (180 - x) = sin x, sin (-x) = -sin x, cos x = sin (90 - x)."
 }
 

@@ -18,7 +18,7 @@ pub fn print<E>(design: Design, add: fn([u8]) fails E) {
   title = lessons.title(design.range, design.places)
   var page = Page(), page_number = 1
   start_page(edit page, title, page_number, design.pages)
-  page.write_paragraph(lessons.instructions(design.range.curve, design.places))
+  page.write_paragraph(lessons.instructions(design.range, design.places))
   if design.x_errors is some(errors) {
     page.write_paragraph(
       lessons.backward_instructions(design.range.curve, design.places, design.last_entry, errors)
