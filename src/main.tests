@@ -122,6 +122,35 @@ test "a refusal counts and offers tables of the same range" with scenarios {
   })
 }
 
+test "a refusal offers the most places that fit, even more than were asked for" with scenarios {
+  (arguments, message) = each(
+    (
+      "log --places 4 --pages 1 --from 1.5 --to 2",
+      "log to 4 places won't fit: it needs 2 pages, and the limit is 1. A table to 5 places fits, in 1 page. Without --backwards, a table to 4 places fits, in 1 page.",
+    ),
+    (
+      "log --places 3 --pages 1 --to 1.5",
+      "log to 3 places won't fit: it needs 2 pages, and the limit is 1. A table to 4 places fits, in 1 page. Without --backwards, a table to 3 places fits, in 1 page.",
+    ),
+    (
+      "sin --places 5 --pages 1 --from 30 --to 34",
+      "sin to 5 places won't fit: it needs 2 pages, and the limit is 1. A table to 6 places fits, in 1 page. Without --backwards, a table to 5 places fits, in 1 page.",
+    ),
+    (
+      "sin --places 7 --pages 1 --to 2",
+      "sin to 7 places won't fit: it needs 2 pages, and the limit is 1. A table to 8 places fits, in 1 page. Without --backwards, a table to 7 places fits, in 1 page.",
+    ),
+    (
+      "log --places 5 --pages 1 --to 1.3",
+      "log to 5 places won't fit: it needs 2 pages, and the limit is 1. A table to 4 places fits, in 1 page. Without --backwards, a table to 5 places fits, in 1 page.",
+    ),
+  )
+  with_tool(() => {
+    expect run_command("{arguments} --backwards")
+      == CommandResult { exit_code: 1, stderr: "tablemaker: {message}\n" }
+  })
+}
+
 test "a wrong range names the options at fault" with scenarios {
   (arguments, message) = each(
     ("log --from 2.05", "--from must be a whole number of tenths from 1 to 10"),
