@@ -1,6 +1,6 @@
 // A table's plan: its sections, their columns and their pages.
 import ./calculus { Column, chord_theorem, is_concave, is_rising }
-import ./curve { Argument, Curve, Places, fine }
+import ./curve { Argument, Curve, Places, fine, max_places }
 import ./inverse { encloses }
 import ./layout { Placement, Position, page_head_lines, page_lines }
 import ./lessons
@@ -206,6 +206,20 @@ pub fn within_limit(
   claim fails == (Design(range, places, backwards).pages > page_limit)
   claim if succeeds {
     result.pages <= page_limit and result.is_for(range, places, backwards)
+  }
+
+  // The table that's offered has the pages that it would be printed in, and those fit.
+  claim if fails TooLong { fallback: some(offer), .. } {
+    offer.pages == Design(range, offer.places, backwards).pages <= page_limit
+  }
+
+  // If any table fits, a refusal offers one with at least as many places.
+  claim if fails TooLong { fallback, .. } {
+    every other in 1..=max_places {
+      if Design(range, other, backwards).pages <= page_limit {
+        fallback is some(offer) and offer.places >= other
+      }
+    }
   }
 
   wanted = Design(range, places, backwards)
