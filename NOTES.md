@@ -19,6 +19,8 @@ None.
    the top of the sine table. An x at which two lines of the list meet is within both errors. In a
    part, it holds even where the true x is outside the part.
 8. A part has exactly the whole table's rows from its start to its end, with the same entries.
+9. The table that a refusal offers does print, in the pages that it says, and no table with more
+   places would fit that limit with the same options.
 
 ## Other rules
 - No section states an error of more than 1.5 units of the last place: at most half a unit each for
@@ -32,6 +34,8 @@ None.
 - The instructions say how to bring any positive number, or the sine or cosine of any angle, into
   the whole table's range. A part has the same words, though the result may be outside it.
 - The instructions count toward the page limit. Spare pages aren't used to make a table finer.
+- A refusal offers the most places, of all from 1 to 18, that fit with the same function, range and
+  options. In a part, that may be more than were asked for. If none fit, it has no such sentence.
 - The row at which two sections meet is printed once, in the later one.
 - An entry is printed in full at the top of each group of ten rows, and where its shared digits change.
 - A worked example rounds halves up. The stated error holds whichever way a reader rounds them.

@@ -59,6 +59,10 @@ refusal offers tables of the same range:
     $ tmp/main log --places 7 --pages 4 --from 2 --to 3
     tablemaker: log to 7 places won't fit: it needs 5 pages, and the limit is 4. A table to 6 places fits, in 2 pages.
 
+The offer is the most places that fit. That can be more than you asked for, since a finer part may
+have fewer sections, and so fewer examples. `log --pages 1 --from 1.5 --to 2 --backwards` is refused
+at 4 places, and offers 5.
+
 A part can't answer for a number outside its range, so its instructions name both ends:
 
     To read between rows (only for x from 20 to 60):
@@ -151,6 +155,9 @@ without `--backwards`:
   each row is planned onto exactly one page.
 - **A table is refused exactly when its planned pages are over the limit.** Otherwise the printer
   gets the plan for the table that was asked for.
+- **The table that's chosen for a refusal's offer has the most places whose planned pages fit,** for
+  the same range and options, and its count of pages is that plan's. There's no such offer only if
+  none fits.
 - **The printer sends exactly the planned number of pages,** unless writing fails, and never more.
   There's one form feed between each two, and none inside one. A page has at most 60 lines, and a
   section's columns fit across 80 characters.
@@ -204,4 +211,5 @@ Each of these stops the program, so that nothing wrong is printed:
   compared with a model, and so are those of generated parts.
 - **The worked examples,** forwards and backwards. Every one in every whole table is worked again
   from its printed rows, and so are those of generated parts and of short ones with few places.
-- **The tables that a refusal offers:** the smaller one, and the one without `--backwards`.
+- **That a refusal's message names the chosen table,** and that asking for it prints that many
+  pages. The offer of a table without `--backwards` is only tested too.

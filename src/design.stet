@@ -192,8 +192,8 @@ pub proof fn Design.keeps_listed_errors(self, part: Part, line: XError, reader: 
   }
 }
 
-// `fallback` is the most accurate smaller table that does fit. `forwards_only` has the places that
-// were asked for, if it's only the lines for reading backwards that don't fit.
+// `fallback` is the most accurate table that does fit. `forwards_only` has the places that were
+// asked for, if it's only the lines for reading backwards that don't fit.
 pub data TooLong { pages_needed: Int, fallback: Design?, forwards_only: Design? }
 
 // Accuracy is never traded for space: a table either fits as it is, or is refused.
@@ -226,7 +226,7 @@ pub fn within_limit(
   if wanted.pages <= page_limit { return wanted }
   fail TooLong {
     pages_needed: wanted.pages,
-    fallback: best_below(range, places, page_limit, backwards),
+    fallback: most_accurate(range, page_limit, backwards),
     forwards_only: if backwards { if_it_fits(Design(range, places), page_limit) } else { none },
   }
 }
@@ -235,16 +235,23 @@ fn if_it_fits(take design: Design, page_limit: Int) -> Design? {
   if design.pages <= page_limit { design } else { none }
 }
 
-fn best_below(range: Range, places: Places, page_limit: Int, backwards: Bool) -> Design? {
-  claim if result is some(smaller) {
-    smaller.is_for(range, smaller.places, backwards)
-      and smaller.places < places
-      and smaller.pages <= page_limit
+// More places can take fewer pages, if they leave a part with fewer sections. So a table that
+// doesn't fit rules out no other.
+fn most_accurate(range: Range, page_limit: Int, backwards: Bool) -> Design? {
+  claim if result is some(best) {
+    best.is_for(range, best.places, backwards)
+      and best.pages == Design(range, best.places, backwards).pages <= page_limit
   }
 
-  for fewer in reverse 1..places {
-    smaller = Design(range, fewer, backwards)
-    if smaller.pages <= page_limit { return smaller }
+  claim every other in 1..=max_places {
+    if Design(range, other, backwards).pages <= page_limit {
+      result is some(best) and best.places >= other
+    }
+  }
+
+  for places in reverse 1..=max_places {
+    design = Design(range, places, backwards)
+    if design.pages <= page_limit { return design }
   }
 
   none

@@ -34,8 +34,8 @@ test "at every table's length, a refusal offers the most places that fit" {
   }
 }
 
-// Otherwise a refusal, which only offers fewer places, could miss a table that fits.
-test "more places never take fewer pages" {
+// So a whole table's refusal only ever offers fewer places.
+test "in a whole table, more places never take fewer pages" {
   (curve, backwards) = (each(Curve.all), each(false, true))
   expect List.filled_by(max_places, k => Design(whole(curve), k + 1, backwards).pages).is_sorted()
 }

@@ -79,7 +79,7 @@ fn print_table(options: Options, range: Range) {
 fn explain(options: Options, refusal: TooLong) -> Text {
   var message = "{options.function.name} to {places_text(options.places)} won't fit: it needs "
     + "{pages_text(refusal.pages_needed)}, and the limit is {options.pages.with_commas()}."
-  if refusal.fallback is some(smaller) { message.add(" A {offer(smaller)}") }
+  if refusal.fallback is some(best) { message.add(" A {offer(best)}") }
   if refusal.forwards_only is some(plain) { message.add(" Without --backwards, a {offer(plain)}") }
   message
 }

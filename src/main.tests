@@ -1,5 +1,7 @@
 // These tests run the real main on a simulated machine.
 import server/scenarios { CommandResult, run_command, start_command }
+import ./helpers { Mark, between }
+import ./rows { argument_text }
 
 fn with_tool(scene: fn()) { scenarios.run(main, autostart: false, scene) }
 
@@ -148,6 +150,28 @@ test "a refusal offers the most places that fit, even more than were asked for" 
   with_tool(() => {
     expect run_command("{arguments} --backwards")
       == CommandResult { exit_code: 1, stderr: "tablemaker: {message}\n" }
+  })
+}
+
+type FewPages = Int where 1 <= it <= 3
+
+test "an offer prints in the pages that it says" (
+  curve: Curve,
+  places: Places,
+  a: Mark,
+  b: Mark,
+  limit: FewPages,
+  backwards: Bool,
+) with scenarios {
+  range = between(curve, a, b) else return
+  ends = "--from {argument_text(range.from, 1)} --to {argument_text(range.to, 1)}"
+  command = "{curve.name} {ends} --pages {limit} {if backwards { "--backwards" } else { "" }}"
+  with_tool(() => {
+    refusal = run_command("{command} --places {places}").stderr
+    (_, some(sentence)) = refusal.cut_text("A table to ") else return
+    words = sentence.words().list()
+    table = run_command("{command} --places {words[0]}")
+    expect table.exit_code == 0 and table.stdout.split(12).count() == words[4].to_int()
   })
 }
 
