@@ -49,6 +49,15 @@ test "prints the owner's sample tables, to the letter" with scenarios {
   })
 }
 
+const help_text: Str = embed "expected/help.txt"
+
+test "prints the help, to the letter" with scenarios {
+  arguments = each("--help", "-h", "log --places 4 --pages 1 --help")
+  with_tool(() => {
+    expect run_command(arguments) == CommandResult { exit_code: 0, stdout: help_text }
+  })
+}
+
 test "the help describes --backwards" with scenarios {
   with_tool(() => {
     help = run_command("--help").stdout

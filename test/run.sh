@@ -31,4 +31,9 @@ expect_text err '1 to 18'
 if [ -w /dev/full ]; then
   expect_exit 3 sh -c '"$PROGRAM" log --places 5 --pages 4 > /dev/full'
   expect_text err 'the table is incomplete'
+
+  for option in --help -h; do
+    expect_exit 3 sh -c '"$PROGRAM" "$1" > /dev/full' sh "$option"
+    expect_text err 'tablemaker: the help is incomplete'
+  done
 fi
