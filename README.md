@@ -30,8 +30,8 @@ A table that won't fit is refused, and nothing is printed:
     $ tmp/main log --places 7 --pages 12
     tablemaker: log to 7 places won't fit: it needs 27 pages, and the limit is 12. A table to 6 places fits, in 10 pages.
 
-The exit code is 1 for that, 2 for a wrong command line, and 3 if the output couldn't be written.
-A closed pipe, as with `| head`, ends it quietly with 141.
+The exit code is 1 for that, 2 for a wrong command line, and 3 if a table or the help couldn't be
+written. A closed pipe, as with `| head`, ends it quietly with 141.
 
 | Places | 3 | 4 | 5 | 6 | 7 | 8 | 10 | 14 | 18 |
 |-|-:|-:|-:|-:|-:|-:|-:|-:|-:|

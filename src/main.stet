@@ -24,13 +24,25 @@ Options is cli.Cli { function as "FUNCTION", from as "--from X", to as "--to X" 
 type PageLimit = Int where it >= 1
 
 fn main() -> u8 {
-  options = cli.read<Options>("tablemaker") catch e { return cli.report(e) }
+  options = cli.read<Options>("tablemaker", prints_help: false) catch e {
+    return if e.reason is :help { print_help(e.help) } else { cli.report(e) }
+  }
+
   range = chosen_range(options) catch e { return cli.report(e) }
   print_table(options, range) catch e {
     return match e {
       TooLong(refusal) => report(1, explain(options, refusal))
       io.Error(reason) => report(3, "the table is incomplete: {reason.text()}")
     }
+  }
+
+  0
+}
+
+// cli can print the help too, but then lost output exits with 101.
+fn print_help(lines: [LogLine]) -> u8 {
+  io.with_stdout(add => for line in lines { add("{line.unquoted()}\n") }) catch e {
+    return report_lost("the help", e)
   }
 
   0
@@ -92,6 +104,11 @@ fn places_text(places: Int) -> Text { places.with_noun("place", "places") }
 
 fn pages_text(pages: Int) -> Text {
   "{pages.with_commas()} {if pages == 1 { "page" } else { "pages" }}"
+}
+
+// A closed pipe only gets here if SIGPIPE is ignored. It ends as quietly as by that signal.
+fn report_lost(output: Str, error: io.Error) -> u8 {
+  if error.reason is :closed { 141 } else { report(3, "{output} is incomplete: {error.text()}") }
 }
 
 fn report(exit_code: u8, message: Str) -> u8 {
