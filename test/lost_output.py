@@ -47,9 +47,10 @@ for command in COMMANDS:
         assert ended.returncode == 3 and ended.stderr.startswith("tablemaker: "), ended
         assert ended.stderr.count("\n") == 1, ended
 
-    # A shell gives 141 for this signal.
-    reader, writer = os.pipe()
-    os.close(reader)
-    ended = run(command, stdout=writer)
-    os.close(writer)
-    assert (ended.returncode, ended.stderr) == (-signal.SIGPIPE, ""), ended
+    # A shell gives 141 for this signal. Unless it's restored, a child ignores it as Python does.
+    for restore_signals, code in [(True, -signal.SIGPIPE), (False, 141)]:
+        reader, writer = os.pipe()
+        os.close(reader)
+        ended = run(command, stdout=writer, restore_signals=restore_signals)
+        os.close(writer)
+        assert (ended.returncode, ended.stderr) == (code, ""), ended
