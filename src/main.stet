@@ -32,7 +32,7 @@ fn main() -> u8 {
   print_table(options, range) catch e {
     return match e {
       TooLong(refusal) => report(1, explain(options, refusal))
-      io.Error(reason) => report(3, "the table is incomplete: {reason.text()}")
+      io.Error(error) => report_lost("the table", error)
     }
   }
 
