@@ -27,6 +27,10 @@ const sin_4_end: Str = embed "expected/sin-4-from-45.txt"
 const log_4_backwards: Str = embed "expected/log-4-backwards.txt"
 const log_5_part_backwards: Str = embed "expected/log-5-from-1.5-to-2-backwards.txt"
 const sin_3: Str = embed "expected/sin-3.txt"
+const log_4: Str = embed "expected/log-4.txt"
+const sin_1_part_backwards: Str = embed "expected/sin-1-from-80-to-85-backwards.txt"
+const sin_10_start_backwards: Str = embed "expected/sin-10-to-1-backwards.txt"
+const log_3_part: Str = embed "expected/log-3-from-2-to-3.txt"
 
 test "prints the owner's sample tables, to the letter" with scenarios {
   (arguments, pages) = each(
@@ -43,9 +47,19 @@ test "prints the owner's sample tables, to the letter" with scenarios {
     ("sin --places 5 --pages 9 --from 20 --to 60", sin_5_part),
     ("log --places 5 --pages 1 --from 1.50 --to 2 --backwards", log_5_part_backwards),
     ("sin --places 3 --pages 1 --from 0 --to 90", sin_3),
+    ("log --places 4 --pages 2", log_4),
+    ("sin --places 1 --pages 1 --from 80 --to 85 --backwards", sin_1_part_backwards),
+    ("sin --places 10 --pages 9 --to 1 --backwards", sin_10_start_backwards),
   )
   with_tool(() => {
     expect run_command(arguments) == CommandResult { exit_code: 0, stdout: pages }
+  })
+}
+
+test "the last of a repeated option is the one that counts" with scenarios {
+  with_tool(() => {
+    expect run_command("log --places 9 --places 3 --pages 1 --from 02 --to 3.00")
+      == CommandResult { exit_code: 0, stdout: log_3_part }
   })
 }
 
@@ -190,6 +204,7 @@ test "a wrong range names the options at fault" with scenarios {
     ("log --from 2 --to 10.1", "--to must be a whole number of tenths from 1 to 10"),
     ("sin --from -1 --to 5", "--from must be a whole number of degrees from 0 to 90"),
     ("sin --from 0.5 --to x", "--from and --to must be a whole number of degrees from 0 to 90"),
+    ("sin --from 2. --to +5", "--from and --to must be a whole number of degrees from 0 to 90"),
     ("sin --from 45 --to 45", "--from must be below --to"),
     ("log --from 3 --to 2.9", "--from must be below --to"),
     ("log --from 10", "--from must be below the table's end"),
