@@ -3,7 +3,8 @@ import cli
 import io
 import system
 import ./curve { Curve, Places }
-import ./design { Design, TooLong, within_limit }
+import ./design { Design }
+import ./page_limit { TooLong, within_limit }
 import ./printer
 import ./range { Range, parse_end }
 
@@ -91,12 +92,15 @@ fn print_table(options: Options, range: Range) {
 fn explain(options: Options, refusal: TooLong) -> Text {
   var message = "{options.function.name} to {places_text(options.places)} won't fit: it needs "
     + "{pages_text(refusal.pages_needed)}, and the limit is {options.pages.with_commas()}."
-  if refusal.fallback is some(best) { message.add(" A {offer(best)}") }
-  if refusal.forwards_only is some(plain) { message.add(" Without --backwards, a {offer(plain)}") }
+  if refusal.offer is some(best) { message.add(" A {offer_text(best)}") }
+  if refusal.forwards_only is some(plain) {
+    message.add(" Without --backwards, a {offer_text(plain)}")
+  }
+
   message
 }
 
-fn offer(table: Design) -> Text {
+fn offer_text(table: Design) -> Text {
   "table to {places_text(table.places)} fits, in {pages_text(table.pages)}."
 }
 
