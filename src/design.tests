@@ -34,10 +34,10 @@ fn Design.read_backwards(self, value: Int, halves: Round) -> Fine {
   }
 
   difference = @entry(above) - @entry(row)
-  scale = Int(10).pow("{difference}".size)
-  parts =
-    (value - @entry(row)).mul_div(scale, difference, halves) else panic("it's below the scale")
-  fine(row) + fine(step) / scale * parts
+  denominator = Int(10).pow("{difference}".size)
+  numerator = (value - @entry(row)).mul_div(denominator, difference, halves)
+    else panic("it's below the denominator")
+  fine(row) + fine(step) / denominator * numerator
 }
 
 // test/backwards.py reads the shorter tables from their pages.

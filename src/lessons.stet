@@ -176,7 +176,7 @@ pub fn backward_example(
   row_x = section.from + row * section.step
   row_name = argument_text(row_x, places_of(section.step))
 
-  (quotient, parts, fraction_places) = if closes_table and row_x == section.to {
+  (quotient, numerator, fraction_places) = if closes_table and row_x == section.to {
     ("no d, so add nothing", 0, 0)
   } else {
     next =
@@ -187,8 +187,8 @@ pub fn backward_example(
     ("{units} / {difference}, rounded", share, digits)
   }
 
-  fraction = with_point("{parts}", fraction_places)
-  found = fine(row_x) + fine(section.step) * parts / Int(10).pow(fraction_places)
+  fraction = with_point("{numerator}", fraction_places)
+  found = fine(row_x) + fine(section.step) * numerator / Int(10).pow(fraction_places)
   x_places = fraction_places + places_of(section.step)
   truth = true_x(curve, places, value, x_places + 2)
 

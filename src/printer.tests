@@ -161,26 +161,26 @@ fn check_backward_example(design: Design, text: Str, rows: [Row]) {
   expect lines[6][0] == "Backwards:" and lines[6][1] == lines[3][2] and lines[6][3] == "{units}"
   expect number(lines[6][9].trim_suffix("."), 12) == row.x
 
-  var digits = 0, parts = 0
+  var digits = 0, numerator = 0
   if row.difference is some(difference) {
     expect units < difference
     expect lines[7][0] == "{units}" and lines[7][2] == "{difference}," and lines[7].size == 5
     digits = "{difference}".size
-    parts =
-      units.mul_div(Int(10).pow(digits), difference, :half_up) else panic("it's below the scale")
+    numerator = units.mul_div(Int(10).pow(digits), difference, :half_up)
+      else panic("it's below the denominator")
   } else {
     expect design.range != whole(design.range.curve)
     expect units == 0 and lines[7].join(" ") == "no d, so add nothing 0"
   }
 
-  scale = Int(10).pow(digits)
+  denominator = Int(10).pow(digits)
   (fraction, step, found, truth) =
     (lines[7][lines[7].size - 1], lines[8][4], lines[8][5], lines[9][6])
-  expect number(fraction, digits) == parts and places_in(fraction) == digits
+  expect number(fraction, digits) == numerator and places_in(fraction) == digits
   expect number(lines[8][0], 12) == row.x
     and lines[8][2] == fraction
     and number(step, 12) == row.step
-  expect fine_number(found) == fine(row.x) + fine(row.step) / scale * parts
+  expect fine_number(found) == fine(row.x) + fine(row.step) / denominator * numerator
   expect places_in(found) == digits + places_in(step) and places_in(truth) == places_in(found) + 2
 
   curve = design.range.curve

@@ -26,12 +26,12 @@ pub fn correction(difference: Int, past: Int, step: Step) -> Int {
 }
 
 // Reading backwards, this is the fraction of a step for a value that's `units` past a row's entry.
-// It's counted in parts of `scale`, with halves going up.
-pub fn fraction_of_step(units: Int, difference: Int, scale: Int) -> Int {
-  require 0 <= units < difference < scale
-  claim -difference < 2 * (result * difference - units * scale) <= difference
+// It returns the numerator, with halves going up.
+pub fn fraction_of_step(units: Int, difference: Int, denominator: Int) -> Int {
+  require 0 <= units < difference < denominator
+  claim -difference < 2 * (result * difference - units * denominator) <= difference
 
-  Int((2 * i128(units) * scale + difference) / (2 * i128(difference)))
+  Int((2 * i128(units) * denominator + difference) / (2 * i128(difference)))
 }
 
 // If both entries are correctly rounded, and the curve stays within `bend` of the straight line,
@@ -75,17 +75,20 @@ pub proof fn reading_is_within_stated_error(
 pub proof fn backwards_undoes_forwards(
   units: Int,
   difference: Int,
-  parts: Int,
-  scale: Int,
+  numerator: Int,
+  denominator: Int,
   past: Int,
   step: Step,
 ) {
-  require 0 <= difference < scale, 0 <= parts <= scale, past * scale == parts * step
-  require 2 * (parts * difference - units * scale).abs() <= difference
+  require 0 <= difference < denominator,
+    0 <= numerator <= denominator,
+    past * denominator == numerator * step
+  require 2 * (numerator * difference - units * denominator).abs() <= difference
   claim 0 <= past <= step and 2 * (units * step - difference * past).abs() <= step
 
-  // It's the same rounding, counted in parts of a step.
-  prove (units * step - difference * past) * scale == (units * scale - parts * difference) * step
+  // It's the same rounding, scaled to the step.
+  prove (units * step - difference * past) * denominator
+    == (units * denominator - numerator * difference) * step
 }
 
 proof fn scaled_bound(value: Int, bound: Int, factor: Int) {
