@@ -7,32 +7,35 @@ import ./lessons
 import ./range { Range }
 import ./reading { Hundredths, stated_error }
 import ./rows { RowFormat }
-import ./spacing { Reading, Section, sections }
+import ./spacing { Reading, Section }
 import ./x_errors { XError, errors_in_x, lines_reach }
 
 part proofs/design
 
-pub data Part { section: Section, format: RowFormat, placement: Placement }
+// A section, with how its rows are set and where they go on the pages.
+pub data PlacedSection { section: Section, format: RowFormat, placement: Placement }
 
 pub type Design {
   pub readonly range: Range,
   pub readonly places: Places,
   pub readonly last_entry: Int,
   pub readonly x_errors: List<XError>?,  // only in a table that's also read backwards
-  pub readonly parts: List<Part>,
+  pub readonly sections: List<PlacedSection>,
   pub readonly pages: Int,
 }
   claim @range.curve.rounds_to(@range.to, @places, @last_entry)
-  claim every part in @parts { part.is_sound(@range.curve, @places) }
-  claim every part in @parts { part.format.closes_table == (part.section.to == @range.to) }
-  claim every part in @parts { part.placement.backwards == (@x_errors is not none) }
+  claim every placed in @sections { placed.is_sound(@range.curve, @places) }
+  claim every placed in @sections {
+    placed.format.closes_table == (placed.section.to == @range.to)
+  }
+  claim every placed in @sections { placed.placement.backwards == (@x_errors is not none) }
   claim after_instructions(@x_errors).lines_used <= page_lines
   // The errors in x cover the whole range, and each allows for every section's stated error.
   claim if @x_errors is some(lines) { lines_reach(lines, @range.from, @range.to) }
   claim if @x_errors is some(lines) {
     every line in lines {
-      every part in @parts {
-        line.allows_for(@range, @places, stated_error(part.section.bend))
+      every placed in @sections {
+        line.allows_for(@range, @places, stated_error(placed.section.bend))
       }
     }
   }
@@ -40,17 +43,19 @@ pub type Design {
     every line in lines { line.allows_for_last_entry(@range, @places, @last_entry) }
   }
   // The sections cover the whole range, and the pages are counted to the end of the last one.
-  claim @parts.last() is some(last)
+  claim @sections.last() is some(last)
     and last.section.to == @range.to
     and last.placement.end().page == @pages
-  claim every index, part in @parts { part.section.from == x_after(@parts, index, @range) }
-  claim every index, part in @parts {
-    part.placement.follows(position_after(@x_errors, @parts, index))
+  claim every index, placed in @sections {
+    placed.section.from == x_after(@sections, index, @range)
+  }
+  claim every index, placed in @sections {
+    placed.placement.follows(position_after(@x_errors, @sections, index))
   }
 
 // Its format and its placement are for its own rows, which fit their pages and keep their stated
 // error.
-pub spec fn Part.is_sound(self, curve: Curve, places: Int) -> Bool {
+pub spec fn PlacedSection.is_sound(self, curve: Curve, places: Int) -> Bool {
   closing_rows = if @format.closes_table { 1 } else { 0 }
   @format.curve == curve
     and @format.places == places
@@ -62,14 +67,18 @@ pub spec fn Part.is_sound(self, curve: Curve, places: Int) -> Bool {
     and (not chord_theorem(curve) or @section.keeps_stated_error(curve, places))
 }
 
-// These say where the first `count` parts end.
-spec fn x_after(parts: [Part], count: Int, range: Range) -> Int {
-  if parts.get(count - 1) is some(part) { part.section.to } else { range.from }
+// These say where the first `count` sections end.
+spec fn x_after(sections: [PlacedSection], count: Int, range: Range) -> Int {
+  if sections.get(count - 1) is some(placed) { placed.section.to } else { range.from }
 }
 
-pub spec fn position_after(x_errors: List<XError>?, parts: [Part], count: Int) -> Position {
-  if parts.get(count - 1) is some(part) {
-    part.placement.end()
+pub spec fn position_after(
+  x_errors: List<XError>?,
+  sections: [PlacedSection],
+  count: Int,
+) -> Position {
+  if sections.get(count - 1) is some(placed) {
+    placed.placement.end()
   } else {
     after_instructions(x_errors)
   }
@@ -83,7 +92,7 @@ fn after_instructions(x_errors: List<XError>?) -> Position {
 pub fn Design.new(range: Range, places: Places, backwards: Bool = false) -> Design {
   claim result.is_for(range, places, backwards)
 
-  planned = sections(range, places)
+  planned = spacing.sections(range, places)
   largest = largest_error(planned)
   x_errors = if backwards { errors_in_x(range, places, largest) } else { none }
   last_entry = range.last_entry(places)
@@ -92,33 +101,33 @@ pub fn Design.new(range: Range, places: Places, backwards: Bool = false) -> Desi
     panic("the last entry's true x is beyond its listed error")
   }
 
-  var position = after_instructions(x_errors), parts = List<Part>()
+  var position = after_instructions(x_errors), sections = List<PlacedSection>()
   if position.lines_used > page_lines { panic("the instructions don't fit on one page") }
   for count, section in planned {
-    invariant parts.size == count and position == position_after(x_errors, parts, count)
-    invariant every part in parts {
-      part.is_sound(range.curve, places)
-        and stated_error(part.section.bend) <= largest
-        and part.format.closes_table == (part.section.to == range.to)
-        and part.placement.backwards == backwards
+    invariant sections.size == count and position == position_after(x_errors, sections, count)
+    invariant every placed in sections {
+      placed.is_sound(range.curve, places)
+        and stated_error(placed.section.bend) <= largest
+        and placed.format.closes_table == (placed.section.to == range.to)
+        and placed.placement.backwards == backwards
     }
 
     format = RowFormat(range.curve, places, section, closes_table: section.to == range.to)
     placement = position.place(format.row_count(), format.columns, backwards)
-    parts.push(Part { section, format, placement })
+    sections.push(PlacedSection { section, format, placement })
   }
 
   proof if x_errors is some(lines) {
     prove every line in lines {
-      every part in parts {
-        line.allows_for(range, places, stated_error(part.section.bend))
+      every placed in sections {
+        line.allows_for(range, places, stated_error(placed.section.bend))
       }
     } by {
-      line.allows_for_less(range, places, largest, stated_error(part.section.bend))
+      line.allows_for_less(range, places, largest, stated_error(placed.section.bend))
     }
   }
 
-  Design { range, places, last_entry, x_errors, parts, pages: position.page }
+  Design { range, places, last_entry, x_errors, sections, pages: position.page }
 }
 
 fn largest_error(planned: [Section]) -> Hundredths {
@@ -132,9 +141,9 @@ pub spec fn Design.is_for(self, range: Range, places: Int, backwards: Bool) -> B
 }
 
 pub proof fn Design.ends_within_its_pages(self, index: Int) {
-  require 0 <= index < @parts.size
-  decreases @parts.size - index
-  claim @parts[index].placement.end().page <= @pages
+  require 0 <= index < @sections.size
+  decreases @sections.size - index
+  claim @sections[index].placement.end().page <= @pages
 
-  if index + 1 < @parts.size { @ends_within_its_pages(index + 1) }
+  if index + 1 < @sections.size { @ends_within_its_pages(index + 1) }
 }

@@ -14,8 +14,8 @@ test "three places fit on one page, with their instructions" {
 
 test "reading backwards changes no section, step or row" {
   (curve, places) = (each(Curve.all), each(1..=max_places))
-  expect Design(whole(curve), places, backwards: true).parts.map(part => part.format)
-    == Design(whole(curve), places).parts.map(part => part.format)
+  expect Design(whole(curve), places, backwards: true).sections.map(placed => placed.format)
+    == Design(whole(curve), places).sections.map(placed => placed.format)
 }
 
 fn Design.entry(self, x: Argument) -> Int {
@@ -25,9 +25,10 @@ fn Design.entry(self, x: Argument) -> Int {
 // Follows the instructions with the entries that the pages would have, without printing them.
 fn Design.read_backwards(self, value: Int, halves: Round) -> Fine {
   if value == @entry(@range.to) { return fine(@range.to) }
-  part = @parts.last_where(part => @entry(part.section.from) <= value) else panic("0 has a row")
-  step = part.section.step
-  var row = part.section.from, above = part.section.to
+  placed =
+    @sections.last_where(placed => @entry(placed.section.from) <= value) else panic("0 has a row")
+  step = placed.section.step
+  var row = placed.section.from, above = placed.section.to
   while row + step < above {
     middle = row + (above - row) / step / 2 * step
     if @entry(middle) <= value { row = middle } else { above = middle }
@@ -45,7 +46,7 @@ test "in the longest tables, an x that's found near any edge is within its liste
   set_time_limit(120s)
   design = Design(whole(each(Curve.all)), each(13..=max_places), backwards: true)
   errors = design.x_errors else panic("it's read backwards")
-  edges = design.parts.map(part => part.section.from) + errors.map(line => line.to)
+  edges = design.sections.map(placed => placed.section.from) + errors.map(line => line.to)
   for edge in edges {
     for offset in [-987_654_321, -54_321, -7, -1, 0, 1, 54_321] {
       value = design.entry(edge) + offset

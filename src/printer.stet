@@ -1,5 +1,5 @@
 // Computes a designed table's entries and writes its pages, holding only one page at a time.
-import ./design { Design, Part, position_after }
+import ./design { Design, PlacedSection, position_after }
 import ./engine { Engine, is_smooth }
 import ./layout { page_head_lines, page_width, panels_hold_every_row_once }
 import ./lessons
@@ -25,31 +25,31 @@ pub fn print<E>(design: Design, add: fn([u8]) fails E) {
     )
   }
 
-  for index, part in design.parts {
-    spec start = position_after(design.x_errors, design.parts, index)
+  for index, placed in design.sections {
+    spec start = position_after(design.x_errors, design.sections, index)
 
     invariant page_number == start.page and page.lines.size == start.lines_used
     invariant send_page.calls.size == page_number - 1
 
     proof design.ends_within_its_pages(index)
-    heading = lessons.heading(index + 1, part.section)
-    var source = PanelEntries(part.format)
-    for panel_index in 0..part.placement.panel_count() {
+    heading = lessons.heading(index + 1, placed.section)
+    var source = PanelEntries(placed.format)
+    for panel_index in 0..placed.placement.panel_count() {
       spec reached = if panel_index == 0 {
-        position_after(design.x_errors, design.parts, index)
+        position_after(design.x_errors, design.sections, index)
       } else {
-        part.placement.after_panel(panel_index - 1)
+        placed.placement.after_panel(panel_index - 1)
       }
 
       invariant page_number == reached.page and page.lines.size == reached.lines_used
       invariant send_page.calls.size == page_number - 1
-      invariant source.format == part.format
-      invariant if panel_index < part.placement.panel_count() {
-        source.last_row() == part.placement.panel(panel_index).first_row
+      invariant source.format == placed.format
+      invariant if panel_index < placed.placement.panel_count() {
+        source.last_row() == placed.placement.panel(panel_index).first_row
       }
 
-      panel = part.placement.panel(panel_index)
-      proof panels_hold_every_row_once(part.placement, panel_index)
+      panel = placed.placement.panel(panel_index)
+      proof panels_hold_every_row_once(placed.placement, panel_index)
       if panel.page > page_number {
         send_page(page, page_number, add)
         page_number = panel.page
@@ -57,7 +57,7 @@ pub fn print<E>(design: Design, add: fn([u8]) fails E) {
       }
 
       source.move_on(panel.rows)
-      write_panel(edit page, part, index + 1, heading, panel_index, source.entries)
+      write_panel(edit page, placed, index + 1, heading, panel_index, source.entries)
     }
   }
 
@@ -92,23 +92,23 @@ fn start_page(edit page: Page, title: Str, page_number: Int, pages: Int) {
 
 fn write_panel(
   edit page: Page,
-  part: Part,
+  placed: PlacedSection,
   section_number: Int,
   heading: Str,
   index: Int,
   entries: [Int],
 ) {
-  proved require part.is_sound(part.format.curve, part.format.places)
-  proved require 0 <= index < part.placement.panel_count()
+  proved require placed.is_sound(placed.format.curve, placed.format.places)
+  proved require 0 <= index < placed.placement.panel_count()
   proved require page.lines.size
-    == if index == 0 { part.placement.lines_above } else { page_head_lines }
-  proved require if is_smooth(part.format.curve) {
-    part.format.are_correct(part.placement.panel(index).first_row, entries)
+    == if index == 0 { placed.placement.lines_above } else { page_head_lines }
+  proved require if is_smooth(placed.format.curve) {
+    placed.format.are_correct(placed.placement.panel(index).first_row, entries)
   }
 
-  claim page.lines.size == part.placement.after_panel(index).lines_used
+  claim page.lines.size == placed.placement.after_panel(index).lines_used
 
-  Part { section, format, placement } = part
+  PlacedSection { section, format, placement } = placed
   panel = placement.panel(index)
   prove placement.after_panel(index).lines_used <= layout.page_lines
   page.write_line("")

@@ -106,9 +106,9 @@ test "prints as many pages as were designed, and each fits the paper" {
 }
 
 // Writes one panel on a page of its own, without the millions of pages that may come before it.
-fn printed_panel(design: Design, part_index: Int, panel_index: Int) -> Text {
-  part = design.parts[part_index]
-  (section, panel) = (part.section, part.placement.panel(panel_index))
+fn printed_panel(design: Design, section_index: Int, panel_index: Int) -> Text {
+  placed = design.sections[section_index]
+  (section, panel) = (placed.section, placed.placement.panel(panel_index))
   from = section.from + panel.first_row * section.step
   var engine = Engine(design.range.curve, design.places, section.step, from, section.to)
   var entries = List.filled(min(panel.rows, (section.to - from) / section.step) + 1, 0)
@@ -117,11 +117,11 @@ fn printed_panel(design: Design, part_index: Int, panel_index: Int) -> Text {
   var page = Page()
   start_page(edit page, lessons.title(design.range, design.places), panel.page, design.pages)
   if panel_index == 0 {
-    for _ in page_head_lines..part.placement.lines_above { page.write_line("") }
+    for _ in page_head_lines..placed.placement.lines_above { page.write_line("") }
   }
 
-  heading = lessons.heading(part_index + 1, section)
-  write_panel(edit page, part, part_index + 1, heading, panel_index, entries)
+  heading = lessons.heading(section_index + 1, section)
+  write_panel(edit page, placed, section_index + 1, heading, panel_index, entries)
   page.text.utf8_lossy()
 }
 
@@ -201,8 +201,8 @@ fn check_backward_example(design: Design, text: Str, rows: [Row]) {
 
 fn check_sections(range: Range, places: Places, backwards: Bool) {
   (curve, design) = (range.curve, Design(range, places, backwards))
-  for index, part in design.parts {
-    last = part.placement.panel_count() - 1
+  for index, placed in design.sections {
+    last = placed.placement.panel_count() - 1
     for panel_index in Set.of([0, last / 2, last]) {
       text = printed_panel(design, index, panel_index)
       expect text.lines().size <= 60 and text.lines().all(line => line.size <= 80)
@@ -210,7 +210,8 @@ fn check_sections(range: Range, places: Places, backwards: Bool) {
       rows = read_rows(text)
       if panel_index == 0 { check_example(design, text, rows) }
       if panel_index == 0 and backwards { check_backward_example(design, text, rows) }
-      var x = part.section.from + part.placement.panel(panel_index).first_row * part.section.step
+      var x =
+        placed.section.from + placed.placement.panel(panel_index).first_row * placed.section.step
       var entry = true_value(curve, x, places)
       for row in rows {
         expect row.x == x and row.entry == entry
@@ -221,7 +222,7 @@ fn check_sections(range: Range, places: Places, backwards: Bool) {
         expect row.entry + difference == entry
       }
 
-      if panel_index == last { expect x == part.section.to }
+      if panel_index == last { expect x == placed.section.to }
     }
   }
 }
@@ -251,7 +252,7 @@ test "wherever a part starts, each section's opening fits the page" {
   set_time_limit(120s)
   (curve, places, start) = (each(Curve.all), each(16..=max_places), each(0..90))
   design = Design(between(curve, start, 90) else panic("they differ"), places, backwards: true)
-  for index in 0..design.parts.size {
+  for index in 0..design.sections.size {
     expect printed_panel(design, index, 0).lines().all(line => line.size <= 80)
   }
 }

@@ -32,10 +32,15 @@ pub spec fn BackwardReading.stops_at_last_entry(self, design: Design) -> Bool {
 }
 
 // Whoever reads a value backwards as instructed is within the error of every line that has their x.
-pub proof fn Design.keeps_listed_errors(self, part: Part, line: XError, reader: BackwardReading) {
+pub proof fn Design.keeps_listed_errors(
+  self,
+  placed: PlacedSection,
+  line: XError,
+  reader: BackwardReading,
+) {
   require chord_theorem(@range.curve), is_concave(@range.curve)
-  require @parts.has(part), @x_errors is some(lines) and lines.has(line)
-  require reader.is_as_instructed(self, part.section), line.from <= reader.found <= line.to
+  require @sections.has(placed), @x_errors is some(lines) and lines.has(line)
+  require reader.is_as_instructed(self, placed.section), line.from <= reader.found <= line.to
   require @range.from <= reader.found <= @range.to
   require if @range.to < @range.curve.last {
     is_rising(@range.curve) and reader.stops_at_last_entry(self)
@@ -46,7 +51,7 @@ pub proof fn Design.keeps_listed_errors(self, part: Part, line: XError, reader: 
   // Reading forwards from the x that was found gives the value back, so it's within the stated
   // error.
   BackwardReading { value, x, entry, difference, numerator, denominator, found } = reader
-  column = Column { curve: @range.curve, places: @places, step: part.section.step }
+  column = Column { curve: @range.curve, places: @places, step: placed.section.step }
   forwards = Reading { x, entry, difference, past: found - x, added: value - entry }
   reading.backwards_undoes_forwards(
     value - entry,
@@ -56,8 +61,8 @@ pub proof fn Design.keeps_listed_errors(self, part: Part, line: XError, reader: 
     found - x,
     column.step,
   )
-  prove part.section.is_as_instructed(column, forwards)
-  line.encloses_true_x(@range, @places, stated_error(part.section.bend), found, value)
+  prove placed.section.is_as_instructed(column, forwards)
+  line.encloses_true_x(@range, @places, stated_error(placed.section.bend), found, value)
   if @range.to < @range.curve.last and fine(found) + line.error > fine(@range.to) {
     line.holds_past_end(@range, @places, @last_entry, found, value)
   }
