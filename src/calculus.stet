@@ -1,9 +1,84 @@
-// The theorems of calculus that the proofs take as given. Each is a condition of the claims that
-// need it, since the prover has no real numbers. curve.tests and spacing.tests measure the bounds
-// that come from them, but nothing runs these statements. Read any change with care: a false one
-// would make those claims say nothing, and no test would fail.
+// The four theorems of calculus that the proofs take as given, since the prover has no real
+// numbers: mean_value_theorem, chord_theorem, is_concave and is_rising. Each is a condition of the
+// claims that need it. They come first, and the rest of this file defines the terms that they use.
+//
+// Nothing in this file is proved. curve.tests and spacing.tests measure the bounds that come from
+// the theorems, but nothing runs these statements. Read any change with care: a false one would
+// make those claims say nothing, and no test would fail. What is proved is in proofs/calculus.stet.
 import ./curve { Argument, Curve, Fine, Places, Step, fine, one }
 import ./ratio { Ratio, fraction }
+
+part proofs/calculus
+
+// ---- The theorems, which are assumed ----
+
+// A difference of any order is at most step^order times the largest derivative of that order.
+pub spec fn mean_value_theorem(curve: Curve, order: Int) -> Bool {
+  opaque
+
+  every spot: Spot { difference_is_bounded(curve, order, spot) }
+}
+
+pub spec fn difference_is_bounded(curve: Curve, order: Int, spot: Spot) -> Bool {
+  opaque
+
+  Spot { x, step, places, from, to } = spot
+  largest = curve.largest_derivative(order, step, from, to).in_units(places)
+  is_in_range = curve.first <= from <= x and x + order * step <= to
+  not is_in_range or Column { curve, places, step }.difference(order, x).is_within(largest)
+}
+
+// A curve strays from a chord by at most step^2 / 8 times its largest second derivative.
+pub spec fn chord_theorem(curve: Curve) -> Bool {
+  opaque
+
+  every spot: Spot { bend_is_bounded(curve, spot) }
+}
+
+pub spec fn bend_is_bounded(curve: Curve, spot: Spot) -> Bool {
+  opaque
+
+  Spot { x, step, places, from, to } = spot
+  largest = largest_bend(curve.largest_derivative(2, one, from, to), places, step)
+  is_in_range = curve.first <= from <= x and x + step <= to
+  not is_in_range or Column { curve, places, step }.bends_within(x, largest)
+}
+
+// Within its table, a curve rises ever more slowly.
+pub spec fn is_concave(curve: Curve) -> Bool {
+  opaque
+
+  every pair: Stretches { earlier_rises_as_much(curve, pair) }
+}
+
+pub spec fn earlier_rises_as_much(curve: Curve, pair: Stretches) -> Bool {
+  opaque
+
+  Stretches { earlier, later, width, places } = pair
+  rise = true_rise(curve, places, later, width)
+  is_in_range = fine(curve.first) <= earlier <= later and later + width <= fine(curve.last)
+  not is_in_range or true_rise(curve, places, earlier, width).at_least(rise.top, rise.bottom)
+}
+
+// Within its table, a curve never falls. is_concave doesn't say so, since a Ratio can't be
+// negative.
+pub spec fn is_rising(curve: Curve) -> Bool {
+  opaque
+
+  every climb: Climb { later_is_as_high(curve, climb) }
+}
+
+pub spec fn later_is_as_high(curve: Curve, climb: Climb) -> Bool {
+  opaque
+
+  Climb { earlier, later, height, places } = climb
+  is_in_range = fine(curve.first) <= earlier <= later <= fine(curve.last)
+  not is_in_range
+    or not curve.true_fine_value(earlier).in_units(places).at_least(height, 1)
+    or curve.true_fine_value(later).in_units(places).at_least(height, 1)
+}
+
+// ---- The terms that they use ----
 
 // An exact fraction that may be negative.
 pub spec data Signed { top: Int, bottom: Int } where bottom > 0
@@ -37,22 +112,6 @@ pub spec fn Column.difference(self, order: Int, x: Int) -> Signed {
 
 // A row at x, somewhere in a range that a derivative is bounded over.
 pub spec data Spot { x: Int, step: Step, places: Size, from: Argument, to: Argument }
-
-// A difference of any order is at most step^order times the largest derivative of that order.
-pub spec fn mean_value_theorem(curve: Curve, order: Int) -> Bool {
-  opaque
-
-  every spot: Spot { difference_is_bounded(curve, order, spot) }
-}
-
-pub spec fn difference_is_bounded(curve: Curve, order: Int, spot: Spot) -> Bool {
-  opaque
-
-  Spot { x, step, places, from, to } = spot
-  largest = curve.largest_derivative(order, step, from, to).in_units(places)
-  is_in_range = curve.first <= from <= x and x + order * step <= to
-  not is_in_range or Column { curve, places, step }.difference(order, x).is_within(largest)
-}
 
 // The true values at two rows and at a point between them, in units of the last place, as fractions
 // over `scale`.
@@ -89,22 +148,6 @@ pub spec fn Column.bends_within(self, x: Int, limit: Ratio) -> Bool {
   every past in 0..=@step { @gap_to_chord(x, past).is_within(limit) }
 }
 
-// A curve strays from a chord by at most step^2 / 8 times its largest second derivative.
-pub spec fn chord_theorem(curve: Curve) -> Bool {
-  opaque
-
-  every spot: Spot { bend_is_bounded(curve, spot) }
-}
-
-pub spec fn bend_is_bounded(curve: Curve, spot: Spot) -> Bool {
-  opaque
-
-  Spot { x, step, places, from, to } = spot
-  largest = largest_bend(curve.largest_derivative(2, one, from, to), places, step)
-  is_in_range = curve.first <= from <= x and x + step <= to
-  not is_in_range or Column { curve, places, step }.bends_within(x, largest)
-}
-
 // This is in hundredths of a unit.
 pub spec fn largest_bend(second_derivative: Ratio, places: Int, step: Int) -> Ratio {
   second_derivative.in_units(places + 2).times(step).times(step).over(one).over(8 * one)
@@ -118,87 +161,5 @@ pub spec fn true_rise(curve: Curve, places: Int, x: Int, width: Int) -> Ratio {
 // Two stretches of the same width, by where they start.
 pub spec data Stretches { earlier: Fine, later: Fine, width: Fine, places: Places }
 
-// Within its table, a curve rises ever more slowly.
-pub spec fn is_concave(curve: Curve) -> Bool {
-  opaque
-
-  every pair: Stretches { earlier_rises_as_much(curve, pair) }
-}
-
-pub spec fn earlier_rises_as_much(curve: Curve, pair: Stretches) -> Bool {
-  opaque
-
-  Stretches { earlier, later, width, places } = pair
-  rise = true_rise(curve, places, later, width)
-  is_in_range = fine(curve.first) <= earlier <= later and later + width <= fine(curve.last)
-  not is_in_range or true_rise(curve, places, earlier, width).at_least(rise.top, rise.bottom)
-}
-
-// Within its table, a curve never falls. is_concave doesn't say so, since a Ratio can't be
-// negative.
-pub spec fn is_rising(curve: Curve) -> Bool {
-  opaque
-
-  every climb: Climb { later_is_as_high(curve, climb) }
-}
-
 // Two fine arguments, and a height in units of the last place.
 pub spec data Climb { earlier: Fine, later: Fine, height: Int, places: Places }
-
-pub spec fn later_is_as_high(curve: Curve, climb: Climb) -> Bool {
-  opaque
-
-  Climb { earlier, later, height, places } = climb
-  is_in_range = fine(curve.first) <= earlier <= later <= fine(curve.last)
-  not is_in_range
-    or not curve.true_fine_value(earlier).in_units(places).at_least(height, 1)
-    or curve.true_fine_value(later).in_units(places).at_least(height, 1)
-}
-
-pub proof fn is_within_more(a: Signed, limit: Ratio, more: Int) {
-  require more >= 0, a.is_within(limit), limit.at_most(more, 1)
-  claim a.is_within(fraction(more, 1))
-
-  small_is_near_zero(a, limit, more, 1)
-}
-
-// It's no more than error / scale away from value / scale.
-pub spec fn Signed.is_near(self, value: Int, error: Int, scale: Int) -> Bool {
-  opaque
-
-  (@top * scale - value * @bottom).abs() <= error * @bottom
-}
-
-// Errors add up, both in a difference and in the sum that undoes it.
-pub proof fn errors_add(
-  a: Signed,
-  b: Signed,
-  p: Int,
-  p_error: Int,
-  q: Int,
-  q_error: Int,
-  scale: Int,
-) {
-  require b.is_near(q, q_error, scale)
-  claim if a.is_near(p, p_error, scale) { a.minus(b).is_near(p - q, p_error + q_error, scale) }
-
-  claim if a.minus(b).is_near(p, p_error, scale) { a.is_near(p + q, p_error + q_error, scale) } by {
-    scaled_bound(b.top * scale - q * b.bottom, q_error * b.bottom, a.bottom)
-    scaled_bound(a.top * scale - (p + q) * a.bottom, (p_error + q_error) * a.bottom, b.bottom)
-  }
-}
-
-pub proof fn small_is_near_zero(a: Signed, limit: Ratio, error: Int, scale: Int) {
-  require scale > 0, a.is_within(limit), limit.at_most(error, scale)
-  claim a.is_near(0, error, scale)
-}
-
-pub proof fn is_near_between_bounds(a: Ratio, value: Int, error: Int, scale: Int) {
-  claim signed(a).is_near(value, error, scale)
-    == (a.at_least(value - error, scale) and a.at_most(value + error, scale))
-}
-
-proof fn scaled_bound(value: Int, bound: Int, factor: Int) {
-  require factor > 0
-  claim (value.abs() <= bound) == (-bound * factor <= value * factor <= bound * factor)
-}
