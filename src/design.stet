@@ -28,7 +28,9 @@ pub type Design {
   claim every placed in @sections {
     placed.format.closes_table == (placed.section.to == @range.to)
   }
-  claim every placed in @sections { placed.placement.backwards == (@x_errors is not none) }
+  claim every placed in @sections {
+    placed.placement.example_lines == lessons.lines_of_examples(@is_read_backwards())
+  }
   claim after_instructions(@x_errors).lines_used <= page_lines
   // The errors in x cover the whole range, and each allows for every section's stated error.
   claim if @x_errors is some(lines) { lines_reach(lines, @range.from, @range.to) }
@@ -52,6 +54,8 @@ pub type Design {
   claim every index, placed in @sections {
     placed.placement.follows(position_after(@x_errors, @sections, index))
   }
+
+pub fn Design.is_read_backwards(self) -> Bool { @x_errors is not none }
 
 // Its format and its placement are for its own rows, which fit their pages and keep their stated
 // error.
@@ -89,7 +93,7 @@ fn after_instructions(x_errors: List<XError>?) -> Position {
   Position { page: 1, lines_used: page_head_lines + lessons.instruction_lines + more }
 }
 
-pub fn Design.new(range: Range, places: Places, backwards: Bool = false) -> Design {
+pub fn Design.new(range: Range, places: Places, backwards: Bool) -> Design {
   claim result.is_for(range, places, backwards)
 
   planned = spacing.sections(range, places)
@@ -101,6 +105,7 @@ pub fn Design.new(range: Range, places: Places, backwards: Bool = false) -> Desi
     panic("the last entry's true x is beyond its listed error")
   }
 
+  example_lines = lessons.lines_of_examples(backwards)
   var position = after_instructions(x_errors), sections = List<PlacedSection>()
   if position.lines_used > page_lines { panic("the instructions don't fit on one page") }
   for count, section in planned {
@@ -109,11 +114,11 @@ pub fn Design.new(range: Range, places: Places, backwards: Bool = false) -> Desi
       placed.is_sound(range.curve, places)
         and stated_error(placed.section.bend) <= largest
         and placed.format.closes_table == (placed.section.to == range.to)
-        and placed.placement.backwards == backwards
+        and placed.placement.example_lines == example_lines
     }
 
     format = RowFormat(range.curve, places, section, closes_table: section.to == range.to)
-    placement = position.place(format.row_count(), format.columns, backwards)
+    placement = position.place(format.row_count(), format.columns, example_lines)
     sections.push(PlacedSection { section, format, placement })
   }
 
@@ -137,7 +142,7 @@ fn largest_error(planned: [Section]) -> Hundredths {
 }
 
 pub spec fn Design.is_for(self, range: Range, places: Int, backwards: Bool) -> Bool {
-  @range == range and @places == places and (@x_errors is not none) == backwards
+  @range == range and @places == places and @is_read_backwards() == backwards
 }
 
 pub proof fn Design.ends_within_its_pages(self, index: Int) {

@@ -9,13 +9,13 @@ test "in a whole table, more places never take fewer pages" {
 }
 
 test "three places fit on one page, with their instructions" {
-  expect Design(whole(each(Curve.all)), 3).pages == 1
+  expect Design(whole(each(Curve.all)), 3, backwards: false).pages == 1
 }
 
 test "reading backwards changes no section, step or row" {
   (curve, places) = (each(Curve.all), each(1..=max_places))
   expect Design(whole(curve), places, backwards: true).sections.map(placed => placed.format)
-    == Design(whole(curve), places).sections.map(placed => placed.format)
+    == Design(whole(curve), places, backwards: false).sections.map(placed => placed.format)
 }
 
 fn Design.entry(self, x: Argument) -> Int {

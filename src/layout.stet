@@ -8,20 +8,18 @@ pub const page_lines = 60
 // A blank line follows each group of rows.
 pub const group_rows = 10
 
-// These are the lines that don't hold rows. Only a section's first panel has worked examples.
+// These are the lines that don't hold rows. A section's first panel has its worked examples too.
 pub const page_head_lines = 1
 pub const panel_head_lines = 5
-pub const example_lines = 6
-pub const backward_example_lines = 5
-
-pub fn lines_of_examples(backwards: Bool) -> Size {
-  example_lines + if backwards { backward_example_lines } else { 0 }
-}
 
 const full_height = height_within(page_lines - page_head_lines - panel_head_lines)
 
 pub type RowCount = Size where it >= 1
 pub type ColumnCount = Int where 1 <= it <= page_width
+
+// A section's examples have to fit on one page with its first group of rows.
+pub type ExampleLines = Int
+  where 0 <= it <= page_lines - page_head_lines - panel_head_lines - group_rows
 
 // How much of the last page is filled.
 pub data Position { page: Int, lines_used: Int }
@@ -29,7 +27,7 @@ pub data Position { page: Int, lines_used: Int }
 pub data Placement {
   rows: RowCount,
   columns: ColumnCount,
-  backwards: Bool,  // whether the section has a backward example too
+  example_lines: ExampleLines,
   first_page: Size,
   lines_above: Size,       // how many lines of the first page come before the section
   first_height: RowCount,  // how many rows a column has room for on the first page
@@ -42,12 +40,12 @@ pub fn Position.place(
   edit self,
   rows: RowCount,
   columns: ColumnCount,
-  backwards: Bool = false,
+  example_lines: ExampleLines,
 ) -> Placement {
-  claim result.rows == rows and result.columns == columns and result.backwards == backwards
+  claim result.rows == rows and result.columns == columns and result.example_lines == example_lines
   claim result.follows(old self) and result.fits_its_pages() and self == result.end()
 
-  opening_lines = panel_head_lines + lines_of_examples(backwards)
+  opening_lines = panel_head_lines + example_lines
   needed_lines = opening_lines + lines_for(min(balanced_height(rows, columns), group_rows))
   if @lines_used + needed_lines > page_lines {
     self = Position { page: @page + 1, lines_used: page_head_lines }
@@ -59,7 +57,7 @@ pub fn Position.place(
   placement = Placement {
     rows,
     columns,
-    backwards,
+    example_lines,
     first_page: @page,
     lines_above: @lines_used,
     first_height,
@@ -93,7 +91,7 @@ pub fn Placement.after_panel(self, index: Int) -> Position {
   claim never panics
 
   panel = @panel(index)
-  above = if index == 0 { @lines_above + lines_of_examples(@backwards) } else { page_head_lines }
+  above = if index == 0 { @lines_above + @example_lines } else { page_head_lines }
   Position { page: panel.page, lines_used: above + panel_head_lines + lines_for(panel.height) }
 }
 
@@ -138,7 +136,7 @@ pub proof fn panels_hold_every_row_once(placement: Placement, index: Int) {
 
 proof fn panels_fit(placement: Placement) {
   spec first_height = placement.first_height
-  spec opening_lines = panel_head_lines + lines_of_examples(placement.backwards)
+  spec opening_lines = panel_head_lines + placement.example_lines
 
   require placement.lines_above + opening_lines + lines_for(first_height) <= page_lines
   require first_height % 5 == 0

@@ -1,6 +1,6 @@
 test "a long section fills the rest of its page, and then whole pages" {
   var position = Position { page: 1, lines_used: 20 }
-  placement = position.place(301, 4)
+  placement = position.place(301, 4, example_lines: 6)
   expect List.filled_by(placement.panel_count(), index => placement.panel(index)) == [
     Panel { page: 1, first_row: 0, rows: 80, height: 20 },
     Panel { page: 2, first_row: 80, rows: 200, height: 50 },
@@ -11,28 +11,28 @@ test "a long section fills the rest of its page, and then whole pages" {
 
 test "a short section takes the last lines of a page, if there are enough" {
   var position = Position { page: 1, lines_used: 44 }
-  expect position.place(20, 4).first_page == 1
+  expect position.place(20, 4, example_lines: 6).first_page == 1
   expect position == Position { page: 1, lines_used: 60 }
   position.lines_used = 45
-  expect position.place(20, 4).first_page == 2
+  expect position.place(20, 4, example_lines: 6).first_page == 2
 }
 
-test "a backward example stays with the section's first rows" {
+test "longer examples stay with the section's first rows" {
   var position = Position { page: 1, lines_used: 39 }
-  expect position.place(20, 4, backwards: true).first_page == 1
+  expect position.place(20, 4, example_lines: 11).first_page == 1
   expect position == Position { page: 1, lines_used: 60 }
   position.lines_used = 40
-  expect position.place(20, 4, backwards: true).first_page == 2
+  expect position.place(20, 4, example_lines: 11).first_page == 2
 }
 
 type FewRows = Int where 1 <= it <= 2000
 type FewColumns = Int where 1 <= it <= 8
 
-test "no page overflows or is skipped" (sections: List<(FewRows, FewColumns)>, backwards: Bool) {
-  examples = if backwards { 11 } else { 6 }
+test "no page overflows or is skipped" (sections: List<(FewRows, FewColumns)>) {
+  examples = each(6, 11)
   var position = Position { page: 1, lines_used: 15 }, used: List<Int> = [15]
   for (rows, columns) in sections {
-    placement = position.place(rows, columns, backwards)
+    placement = position.place(rows, columns, examples)
     for index in 0..placement.panel_count() {
       panel = placement.panel(index)
       if panel.page > used.size { used.push(1) }

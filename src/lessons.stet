@@ -2,7 +2,7 @@
 import ./curve { Argument, Curve, Fine, Places, fine, fine_places, fine_unit }
 import ./digits { with_point }
 import ./inverse { true_x }
-import ./layout { backward_example_lines, example_lines }
+import ./layout { ExampleLines }
 import ./range { Range, whole }
 import ./reading { correction, fraction_of_step, stated_error }
 import ./rows { argument_text, places_of }
@@ -112,6 +112,13 @@ pub fn heading(number: Int, section: Section) -> Text {
 }
 
 fn shortest(x: Argument) -> Text { argument_text(x, places_of(x)) }
+
+const example_lines = 6
+const backward_example_lines = 5
+
+pub fn lines_of_examples(backwards: Bool) -> ExampleLines {
+  example_lines + if backwards { backward_example_lines } else { 0 }
+}
 
 // Successive sections' examples lie this many hundredths of a step past their rows.
 const example_fractions = [37, 62, 85, 24]

@@ -8,12 +8,7 @@ import ./range { Range }
 pub data TooLong { pages_needed: Int, offer: Design?, forwards_only: Design? }
 
 // Accuracy is never traded for space: a table either fits as it is, or is refused.
-pub fn within_limit(
-  range: Range,
-  places: Places,
-  page_limit: Int,
-  backwards: Bool = false,
-) -> Design {
+pub fn within_limit(range: Range, places: Places, page_limit: Int, backwards: Bool) -> Design {
   claim fails == (Design(range, places, backwards).pages > page_limit)
   claim if succeeds {
     result.pages <= page_limit and result.is_for(range, places, backwards)
@@ -38,7 +33,11 @@ pub fn within_limit(
   fail TooLong {
     pages_needed: wanted.pages,
     offer: most_accurate(range, page_limit, backwards),
-    forwards_only: if backwards { if_it_fits(Design(range, places), page_limit) } else { none },
+    forwards_only: if backwards {
+      if_it_fits(Design(range, places, backwards: false), page_limit)
+    } else {
+      none
+    },
   }
 }
 

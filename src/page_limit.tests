@@ -10,10 +10,12 @@ test "every table fits a limit of its own length, and no less" {
 }
 
 test "a refusal names the most places that do fit" {
-  _ = within_limit(whole(:log), 9, 10) catch refusal {
-    expect refusal.pages_needed == Design(whole(:log), 9).pages
+  _ = within_limit(whole(:log), 9, 10, backwards: false) catch refusal {
+    expect refusal.pages_needed == Design(whole(:log), 9, backwards: false).pages
     expect refusal.offer?.places == 6
-    expect Design(whole(:log), 6).pages <= 10 < Design(whole(:log), 7).pages
+    expect Design(whole(:log), 6, backwards: false).pages
+      <= 10
+      < Design(whole(:log), 7, backwards: false).pages
     return
   }
 

@@ -57,7 +57,7 @@ pub fn print<E>(design: Design, add: fn([u8]) fails E) {
       }
 
       source.move_on(panel.rows)
-      write_panel(edit page, placed, index + 1, heading, panel_index, source.entries)
+      write_panel(edit page, design, index, heading, panel_index, source.entries)
     }
   }
 
@@ -92,13 +92,15 @@ fn start_page(edit page: Page, title: Str, page_number: Int, pages: Int) {
 
 fn write_panel(
   edit page: Page,
-  placed: PlacedSection,
-  section_number: Int,
+  design: Design,
+  section_index: Int,
   heading: Str,
   index: Int,
   entries: [Int],
 ) {
-  proved require placed.is_sound(placed.format.curve, placed.format.places)
+  spec placed = design.sections[section_index]
+
+  proved require 0 <= section_index < design.sections.size
   proved require 0 <= index < placed.placement.panel_count()
   proved require page.lines.size
     == if index == 0 { placed.placement.lines_above } else { page_head_lines }
@@ -108,7 +110,8 @@ fn write_panel(
 
   claim page.lines.size == placed.placement.after_panel(index).lines_used
 
-  PlacedSection { section, format, placement } = placed
+  PlacedSection { section, format, placement } = design.sections[section_index]
+  section_number = section_index + 1
   panel = placement.panel(index)
   prove placement.after_panel(index).lines_used <= layout.page_lines
   page.write_line("")
@@ -116,7 +119,7 @@ fn write_panel(
   if index == 0 {
     (curve, places) = (format.curve, format.places)
     page.write_paragraph(lessons.worked_example(curve, places, section_number, section, entries))
-    if placement.backwards {
+    if design.is_read_backwards() {
       page.write_paragraph(
         lessons.backward_example(
           curve, places, section_number, section, entries, format.closes_table,

@@ -52,7 +52,7 @@ fn true_value(curve: Curve, x: Int, places: Size) -> Int {
 
 test "the pages read back as every row's correct entry and difference" {
   (curve, places) = (each(Curve.all), each(1..=6))
-  rows = read_rows(printed(Design(whole(curve), places)))
+  rows = read_rows(printed(Design(whole(curve), places, backwards: false)))
   expect rows[0].x == curve.first
   for index, row in rows {
     expect row.entry == true_value(curve, row.x, places)
@@ -74,16 +74,16 @@ test "a part has exactly the whole table's rows from its start to its end" (
   b: Mark,
 ) {
   range = between(curve, a, b) else return
-  rows = read_rows(printed(Design(range, places)))
+  rows = read_rows(printed(Design(range, places, backwards: false)))
   expect rows.map(row => (row.x, row.entry, row.difference))
-    == read_rows(printed(Design(whole(curve), places)))
+    == read_rows(printed(Design(whole(curve), places, backwards: false)))
       .filter(row => range.from <= row.x <= range.to)
       .map(row => (row.x, row.entry, if row.x == range.to { none } else { row.difference }))
 }
 
 test "reading between any two rows stays within the stated error" {
   (curve, places) = (each(Curve.all), each(1..=5))
-  for row in read_rows(printed(Design(whole(curve), places))) {
+  for row in read_rows(printed(Design(whole(curve), places, backwards: false))) {
     difference = row.difference else continue
     for hundredths in [7, 49, 50, 81] {
       answer = row.entry + (hundredths * difference + 50) / 100
@@ -121,7 +121,7 @@ fn printed_panel(design: Design, section_index: Int, panel_index: Int) -> Text {
   }
 
   heading = lessons.heading(section_index + 1, section)
-  write_panel(edit page, placed, section_index + 1, heading, panel_index, entries)
+  write_panel(edit page, design, section_index, heading, panel_index, entries)
   page.text.utf8_lossy()
 }
 
