@@ -1,11 +1,12 @@
 // The prose of a table: the instructions, and each section's heading and worked examples.
-import ./curve { Argument, Curve, Fine, Places, fine, fine_places, fine_unit }
+import ./curve { Argument, Curve, Fine, Places, fine_places, fine_unit }
 import ./digits { with_point }
+import ./examples { BackwardExample, Example }
 import ./inverse { true_x }
 import ./layout { ExampleLines }
 import ./range { Range, whole }
-import ./reading { correction, fraction_of_step, stated_error }
-import ./rows { argument_text, places_of }
+import ./reading { stated_error }
+import ./rows { RowFormat, argument_text, places_of }
 import ./spacing { Section }
 import ./x_errors { XError }
 
@@ -120,94 +121,50 @@ pub fn lines_of_examples(backwards: Bool) -> ExampleLines {
   example_lines + if backwards { backward_example_lines } else { 0 }
 }
 
-// Successive sections' examples lie this many hundredths of a step past their rows.
-const example_fractions = [37, 62, 85, 24]
-
-// An example reads `hundredths` of a step past this row of its section, and gets `answer`.
-data Example { row: Int, hundredths: Int, answer: Int }
-
-fn Example.new(number: Int, section: Section, entries: [Int]) -> Example {
-  require entries.size >= 2
-
-  // The fourth row usually has blank digits, so the example shows how to read those too.
-  row = min(3, entries.size - 2)
-  hundredths = example_fractions[(number - 1) % example_fractions.size]
-  added = correction(entries[row + 1] - entries[row], section.step * hundredths / 100, section.step)
-  Example { row, hundredths, answer: entries[row] + added }
-}
-
-// `entries` are those of the section's first panel, so the example's row is printed just below it.
-pub fn worked_example(
-  curve: Curve,
-  places: Places,
-  number: Int,
-  section: Section,
-  entries: [Int],
-) -> [Text; example_lines] {
-  Example { row, hundredths, answer } = Example(number, section, entries)
-  row_x = section.from + row * section.step
-  row_name = argument_text(row_x, places_of(section.step))
+pub fn worked_example(format: RowFormat, example: Example) -> [Text; example_lines] {
+  Example { x, hundredths, row_x, entry, difference, added } = example
+  (curve, places) = (format.curve, format.places)
+  row_name = argument_text(row_x, format.step_places)
   fraction = with_point("{hundredths}", 2)
-  past = section.step * hundredths / 100
-  wanted = "{curve.name} {shortest(row_x + past)}"
-
-  difference = entries[row + 1] - entries[row]
-  added = answer - entries[row]
   product = "{fraction} * {difference} = {with_point("{hundredths * difference}", 2)}, rounded"
-  truth = with_point(curve.rounded(row_x + past, places + 2).decimal(), places + 2)
+  truth = with_point(curve.rounded(x, places + 2).decimal(), places + 2)
 
   width = width_of_labels(product.size)
   [
     "",
-    "Example: {shortest(row_x + past)} is {fraction} of a step past the row for {row_name}.",
-    sum_line("that row's entry", width, with_point("{entries[row]}", places)),
+    "Example: {shortest(x)} is {fraction} of a step past the row for {row_name}.",
+    sum_line("that row's entry", width, with_point("{entry}", places)),
     sum_line(product, width, "+{added}".pad_start(places + 2)),
-    sum_line(wanted, width, with_point("{answer}", places)),
+    sum_line("{curve.name} {shortest(x)}", width, with_point("{example.answer()}", places)),
     sum_line("true value, to 2 more places", width, truth),
   ]
 }
 
-// Reads the worked example's answer backwards. Where entries repeat, that starts from a later row,
-// which in a part may be the closing one.
 pub fn backward_example(
-  curve: Curve,
-  places: Places,
-  number: Int,
-  section: Section,
-  entries: [Int],
-  closes_table: Bool = false,
+  format: RowFormat,
+  example: BackwardExample,
 ) -> [Text; backward_example_lines] {
-  value = Example(number, section, entries).answer
-  row = entries.find_last_where(entry => entry <= value) else panic("the example has a row")
-  units = value - entries[row]
-  row_x = section.from + row * section.step
-  row_name = argument_text(row_x, places_of(section.step))
-
-  (quotient, numerator, fraction_places) = if closes_table and row_x == section.to {
-    ("no d, so add nothing", 0, 0)
-  } else {
-    next =
-      entries.get(row + 1) else panic("the first panel has an entry above the example's answer")
-    difference = next - entries[row]
-    digits = "{difference}".size
-    share = fraction_of_step(units, difference, Int(10).pow(digits))
-    ("{units} / {difference}, rounded", share, digits)
-  }
-
-  fraction = with_point("{numerator}", fraction_places)
-  found = fine(row_x) + fine(section.step) * numerator / Int(10).pow(fraction_places)
-  x_places = fraction_places + places_of(section.step)
-  truth = true_x(curve, places, value, x_places + 2)
+  BackwardExample { value, row_x, units, difference, found, .. } = example
+  row_name = argument_text(row_x, format.step_places)
+  fraction = with_point("{example.fraction.numerator}", example.fraction.places)
+  x_places = example.fraction.places + format.step_places
+  truth = true_x(format.curve, format.places, value, x_places + 2)
 
   // A count has no commas, as in column d. With them, the finest tables' lines wouldn't fit.
   distance = "{units} {if units == 1 { "unit" } else { "units" }}"
-  sum = "{row_name} + {fraction} * {shortest(section.step)}"
-  width = width_of_labels(max(quotient.size, sum.size))
+  fraction_label = if difference is some(d) {
+    "{units} / {d}, rounded"
+  } else {
+    "no d, so add nothing"
+  }
+
+  found_label = "{row_name} + {fraction} * {shortest(format.section.step)}"
+  width = width_of_labels(max(fraction_label.size, found_label.size))
   [
     "",
-    "Backwards: {with_point("{value}", places)} is {distance} past the row for {row_name}.",
-    sum_line(quotient, width, fraction),
-    sum_line(sum, width, fine_text(found, x_places)),
+    "Backwards: {with_point("{value}", format.places)} is {distance} past the row for {row_name}.",
+    sum_line(fraction_label, width, fraction),
+    sum_line(found_label, width, fine_text(found, x_places)),
     sum_line("true x, to 2 more places", width, fine_text(truth, x_places + 2)),
   ]
 }

@@ -1,6 +1,20 @@
 import ./curve { fine_one, one }
 
 const section = Section { from: 11 * one / 10, to: 21 * one / 10, step: one / 100, bend: 45 }
+const five_place_logs = RowFormat(:log, 5, section, closes_table: false)
+
+fn first_example(format: RowFormat, section_number: Int, entries: [Int]) -> [Text; example_lines] {
+  worked_example(format, Example(format, section_number, entries))
+}
+
+fn second_example(
+  format: RowFormat,
+  section_number: Int,
+  entries: [Int],
+) -> [Text; backward_example_lines] {
+  answer = Example(format, section_number, entries).answer()
+  backward_example(format, BackwardExample(format, answer, entries))
+}
 
 expect title(whole(:sin), 1) == "SINES OF DEGREES TO 1 PLACE"
 
@@ -11,7 +25,7 @@ expect heading(2, section)
   == "Section 2: x from 1.1 to 2.1 in steps of 0.01. Error at most 1.45 units."
 
 test "a worked example" {
-  expect worked_example(:log, 5, 1, section, [4139, 4532, 4922, 5308, 5690, 6070]) == [
+  expect first_example(five_place_logs, 1, [4139, 4532, 4922, 5308, 5690, 6070]) == [
     "",
     "Example: 1.1337 is 0.37 of a step past the row for 1.13.",
     "    that row's entry                0.05308",
@@ -22,7 +36,7 @@ test "a worked example" {
 }
 
 test "a section of one row has an example too" {
-  expect worked_example(:log, 5, 2, section, [4139, 4532])[1]
+  expect first_example(five_place_logs, 2, [4139, 4532])[1]
     == "Example: 1.1062 is 0.62 of a step past the row for 1.10."
 }
 
@@ -80,7 +94,7 @@ test "the backward instructions limit the value if the last entry is below 1" {
 }
 
 test "a backward example keeps its trailing zeros" {
-  expect backward_example(:log, 5, 2, section, [4139, 4532, 4922, 5308, 5690, 6070]) == [
+  expect second_example(five_place_logs, 2, [4139, 4532, 4922, 5308, 5690, 6070]) == [
     "",
     "Backwards: 0.05545 is 237 units past the row for 1.13.",
     "    237 / 382, rounded              0.620",
@@ -91,7 +105,8 @@ test "a backward example keeps its trailing zeros" {
 
 test "a backward example starts from the last of the entries that repeat" {
   degrees = Section { from: 0, to: 90 * one, step: one, bend: 1 }
-  expect backward_example(:sin, 1, 1, degrees, [0, 0, 0, 1, 1, 1, 1, 1, 1, 2, 2]) == [
+  format = RowFormat(:sin, 1, degrees, closes_table: false)
+  expect second_example(format, 1, [0, 0, 0, 1, 1, 1, 1, 1, 1, 2, 2]) == [
     "",
     "Backwards: 0.1 is 0 units past the row for 8.",
     "    0 / 1, rounded                  0.0",
@@ -102,7 +117,8 @@ test "a backward example starts from the last of the entries that repeat" {
 
 test "a backward example that reaches a part's closing row adds nothing" {
   degrees = Section { from: 80 * one, to: 85 * one, step: one, bend: 1 }
-  expect backward_example(:sin, 1, 1, degrees, [10, 10, 10, 10, 10, 10], closes_table: true) == [
+  format = RowFormat(:sin, 1, degrees, closes_table: true)
+  expect second_example(format, 1, [10, 10, 10, 10, 10, 10]) == [
     "",
     "Backwards: 1.0 is 0 units past the row for 85.",
     "    no d, so add nothing            0",
@@ -115,7 +131,7 @@ test "a backward example that reaches a part's closing row adds nothing" {
 test "a long backward example lines up by its longest label" {
   finest = Section { from: 0, to: 3 * one, step: one / 2_000_000, bend: 50 }
   entries = [0, 8726646260, 17453292520, 26179938780, 34906585040]
-  expect backward_example(:sin, 18, 1, finest, entries) == [
+  expect second_example(RowFormat(:sin, 18, finest, closes_table: false), 1, entries) == [
     "",
     "Backwards: 0.000000029408797896 is 3228859116 units past the row for 0.0000015.",
     "    3228859116 / 8726646260, rounded      0.3700000000",

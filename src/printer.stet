@@ -1,6 +1,7 @@
 // Computes a designed table's entries and writes its pages, holding only one page at a time.
 import ./design { Design, PlacedSection, position_after }
 import ./engine { Engine, is_smooth }
+import ./examples { BackwardExample, Example }
 import ./layout { page_head_lines, page_width, panels_hold_every_row_once }
 import ./lessons
 import ./paper { Page }
@@ -110,21 +111,17 @@ fn write_panel(
 
   claim page.lines.size == placed.placement.after_panel(index).lines_used
 
-  PlacedSection { section, format, placement } = design.sections[section_index]
-  section_number = section_index + 1
+  PlacedSection { format, placement, .. } = design.sections[section_index]
   panel = placement.panel(index)
   prove placement.after_panel(index).lines_used <= layout.page_lines
   page.write_line("")
   page.write_prose(heading)
   if index == 0 {
-    (curve, places) = (format.curve, format.places)
-    page.write_paragraph(lessons.worked_example(curve, places, section_number, section, entries))
+    example = Example(format, section_index + 1, entries)
+    page.write_paragraph(lessons.worked_example(format, example))
     if design.is_read_backwards() {
-      page.write_paragraph(
-        lessons.backward_example(
-          curve, places, section_number, section, entries, format.closes_table,
-        )
-      )
+      undone = BackwardExample(format, example.answer(), entries)
+      page.write_paragraph(lessons.backward_example(format, undone))
     }
   }
 

@@ -82,6 +82,13 @@ pub fn RowFormat.row_count(self) -> Int {
   (last_row(@section, @closes_table) - @section.from) / @section.step + 1
 }
 
+// Rows are counted from 0, at the section's start.
+pub fn RowFormat.x_of(self, row: Int) -> Argument { @section.from + row * @section.step }
+
+pub fn RowFormat.is_closing_row(self, row: Int) -> Bool {
+  @closes_table and @x_of(row) == @section.to
+}
+
 // The fewest places that show x exactly.
 pub fn places_of(x: Argument) -> Size {
   var places = 0
@@ -120,7 +127,7 @@ pub fn RowFormat.write_rows(self, edit page: Page, panel: Panel, entries: [Int])
   proved require page.lines.size + lines_for(panel.height) <= page_lines
   claim page.lines.size == old page.lines.size + lines_for(panel.height)
 
-  first_argument = (@section.from + panel.first_row * @section.step) / @argument_unit
+  first_argument = @x_of(panel.first_row) / @argument_unit
   argument_step = @section.step / @argument_unit
   for line in 0..panel.height {
     invariant page.lines.size == old page.lines.size + line + max(line - 1, 0) / group_rows
