@@ -1,14 +1,15 @@
 // The prose of a table: the instructions, and each section's heading and worked examples.
-import ./curve { Argument, Curve, Fine, Places, fine_places, fine_unit }
+import ./curve { Curve, Places }
 import ./digits { with_point }
 import ./examples { BackwardExample, Example }
 import ./inverse { true_x }
 import ./layout { ExampleLines }
 import ./range { Range, whole }
 import ./reading { stated_error }
-import ./rows { RowFormat, argument_text, places_of }
+import ./rows { RowFormat }
 import ./spacing { Section }
 import ./x_errors { XError }
+import ./x_text { argument_text, fine_text, shortest, shortest_fine }
 
 pub fn title(range: Range, places: Places) -> Text {
   subject = match range.curve {
@@ -95,15 +96,7 @@ pub fn backward_instructions(
 }
 
 fn error_line(line: XError) -> Text {
-  var places = 0
-  while line.error % fine_unit(places) != 0 { places += 1 }
-  "    {fine_text(line.error, places)} for x from {shortest(line.from)} to {shortest(line.to)}"
-}
-
-fn fine_text(x: Fine, places: Size) -> Text {
-  require places <= fine_places, x % fine_unit(places) == 0
-
-  with_point("{x / fine_unit(places)}", places)
+  "    {shortest_fine(line.error)} for x from {shortest(line.from)} to {shortest(line.to)}"
 }
 
 pub fn heading(number: Int, section: Section) -> Text {
@@ -111,8 +104,6 @@ pub fn heading(number: Int, section: Section) -> Text {
   range = "{shortest(section.from)} to {shortest(section.to)}"
   "Section {number}: x from {range} in steps of {shortest(section.step)}. Error at most {error} units."
 }
-
-fn shortest(x: Argument) -> Text { argument_text(x, places_of(x)) }
 
 const example_lines = 6
 const backward_example_lines = 5

@@ -1,7 +1,7 @@
 // These tests run the real main on a simulated machine.
 import server/scenarios { CommandResult, run_command, start_command }
 import ./helpers { Mark, between }
-import ./rows { argument_text }
+import ./x_text { argument_text }
 
 fn with_tool(scene: fn()) { scenarios.run(main, autostart: false, scene) }
 

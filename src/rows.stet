@@ -1,10 +1,11 @@
 // Sets a section's rows in columns: an argument, an entry, and the difference to the next entry.
 import ./curve { Argument, Curve, Places, Step, argument_places, one }
-import ./digits { put_decimal, put_last_digits, with_point }
+import ./digits { put_decimal, put_last_digits }
 import ./engine { is_smooth }
 import ./layout { ColumnCount, Panel, group_rows, lines_for, page_lines, page_width }
 import ./paper { Page, is_plain }
 import ./spacing { Section }
+import ./x_text { argument_text, places_of }
 
 const divider = " | "
 
@@ -87,19 +88,6 @@ pub fn RowFormat.x_of(self, row: Int) -> Argument { @section.from + row * @secti
 
 pub fn RowFormat.is_closing_row(self, row: Int) -> Bool {
   @closes_table and @x_of(row) == @section.to
-}
-
-// The fewest places that show x exactly.
-pub fn places_of(x: Argument) -> Size {
-  var places = 0
-  while x % Int(10).pow(argument_places - places) != 0 { places += 1 }
-  places
-}
-
-pub fn argument_text(x: Argument, places: Size) -> Text {
-  require places_of(x) <= places
-
-  with_point("{x / Int(10).pow(argument_places - places)}", places)
 }
 
 // Adds the columns' titles and the rule below them.
