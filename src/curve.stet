@@ -99,6 +99,13 @@ pub fn Curve.rounded(self, x: Argument, places: Size) -> Nat {
   @rounded_from(standard_series, x, places)
 }
 
+// The same, for the places that a table can have, where it fits in an Int.
+pub fn Curve.entry(self, x: Argument, places: Places) -> Int {
+  claim @rounds_to(x, places, result)
+
+  @rounded(x, places).to_integer().to_int() else panic("18 places fit in an Int")
+}
+
 // The only rational values are 0, 1/2 and 1. With at least one place, none of those is a tie, so
 // enough bits always settle the rounding.
 fn Curve.rounded_from(self, series: Series, x: Argument, places: Size) -> Nat {

@@ -1,4 +1,5 @@
 import ./curve { Argument, Fine, fine, max_places }
+import ./helpers { true_entry }
 import ./inverse { true_x }
 import ./range { whole }
 
@@ -18,9 +19,7 @@ test "reading backwards changes no section, step or row" {
     == Design(whole(curve), places, backwards: false).sections.map(placed => placed.format)
 }
 
-fn Design.entry(self, x: Argument) -> Int {
-  @range.curve.rounded(x, @places).to_integer().to_int() else panic("it fits")
-}
+fn Design.entry(self, x: Argument) -> Int { true_entry(@range.curve, x, @places) }
 
 // Follows the instructions with the entries that the pages would have, without printing them.
 fn Design.read_backwards(self, value: Int, halves: Round) -> Fine {

@@ -87,8 +87,10 @@ inline fn Engine.next_entry(edit self) -> Int {
   if @left_in_run == 0 { @restart() }
   spec steps = @run_length - @left_in_run
   spec before = @registers
+
+  // About one entry in 32,768 is too close to halfway for the registers, and comes from the series.
   nearest = @registers[0].nearest()
-  entry = nearest else @entry_from_series()
+  entry = nearest else @curve.entry(@next, @places)
   advance(edit @registers)
   proof if is_smooth(@curve) {
     drift_only_grows(@course.neglected, steps, @run_length - 1)
@@ -161,13 +163,6 @@ fn seed(curve: Curve, places: Places, x: Argument) -> Wide {
 
   proof low_end_is_near(curve.true_value(x).in_units(places), value)
   Wide.from_scaled(value.low)
-}
-
-// About one entry in 32,768 is too close to halfway for the registers to settle.
-fn Engine.entry_from_series(self) -> Int {
-  claim @curve.rounds_to(@next, @places, result)
-
-  @curve.rounded(@next, @places).to_integer().to_int() else panic("18 places fit in an Int")
 }
 
 // Bounds the first difference that has no register, in a Wide's lowest bit.

@@ -1,5 +1,6 @@
 import big { Integer }
 import ./curve { max_places, one }
+import ./helpers { true_entry }
 import ./range { whole }
 import ./spacing { sections }
 
@@ -11,9 +12,7 @@ fn plain_entries(
   from: Argument,
   count: Size,
 ) -> List<Int> {
-  List.filled_by(count, row => {
-    curve.rounded(from + row * step, places).to_integer().to_int() else panic("it fits")
-  })
+  List.filled_by(count, row => true_entry(curve, from + row * step, places))
 }
 
 type StepPower = Int where 0 <= it <= 8

@@ -1,4 +1,5 @@
 import ./curve { fine_one, max_places, one }
+import ./helpers { true_entry }
 
 fn digits_of_x(curve: Curve, places: Places, value: Int, x_places: Size) -> i128 {
   true_x(curve, places, value, x_places) / fine_unit(x_places)
@@ -27,6 +28,6 @@ type Thousandths = Int where 0 <= it <= 9000
 
 test "undoes the curve" (curve: Curve, at: Thousandths) {
   x = curve.first + (curve.last - curve.first) / 9000 * at
-  value = curve.rounded(x, max_places).to_integer().to_int() else panic("it fits")
+  value = true_entry(curve, x, max_places)
   expect true_x(curve, max_places, value, 6) == fine(x)
 }

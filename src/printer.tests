@@ -1,6 +1,6 @@
 // These tests read the printed pages as a person would, and know nothing of how they were laid out.
 import ./curve { Curve, Places, fine, fine_places, fine_unit, max_places, one }
-import ./helpers { Mark, between }
+import ./helpers { Mark, between, true_entry }
 import ./range { Range, whole }
 
 data Row { x: Int, entry: Int, difference: Int?, step: Int, error_hundredths: Int }
@@ -46,16 +46,12 @@ fn read_rows(text: Str) -> List<Row> {
   rows
 }
 
-fn true_value(curve: Curve, x: Int, places: Size) -> Int {
-  curve.rounded(x, places).to_integer().to_int() else panic("it fits")
-}
-
 test "the pages read back as every row's correct entry and difference" {
   (curve, places) = (each(Curve.all), each(1..=6))
   rows = read_rows(printed(Design(whole(curve), places, backwards: false)))
   expect rows[0].x == curve.first
   for index, row in rows {
-    expect row.entry == true_value(curve, row.x, places)
+    expect row.entry == true_entry(curve, row.x, places)
     if rows.get(index + 1) is some(next) {
       expect next.x == row.x + row.step
       expect row.difference == next.entry - row.entry
@@ -87,7 +83,7 @@ test "reading between any two rows stays within the stated error" {
     difference = row.difference else continue
     for hundredths in [7, 49, 50, 81] {
       answer = row.entry + (hundredths * difference + 50) / 100
-      truth = true_value(curve, row.x + row.step * hundredths / 100, places + 4)
+      truth = true_entry(curve, row.x + row.step * hundredths / 100, places + 4)
       expect (answer * 10_000 - truth).abs() <= row.error_hundredths * 100
     }
   }
@@ -212,13 +208,13 @@ fn check_sections(range: Range, places: Places, backwards: Bool) {
       if panel_index == 0 and backwards { check_backward_example(design, text, rows) }
       var x =
         placed.section.from + placed.placement.panel(panel_index).first_row * placed.section.step
-      var entry = true_value(curve, x, places)
+      var entry = true_entry(curve, x, places)
       for row in rows {
         expect row.x == x and row.entry == entry
         expect (row.difference is none) == (x == range.to)
         difference = row.difference else continue
         x += row.step
-        entry = true_value(curve, x, places)
+        entry = true_entry(curve, x, places)
         expect row.entry + difference == entry
       }
 

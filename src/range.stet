@@ -13,7 +13,7 @@ pub fn whole(curve: Curve) -> Range { Range { curve, from: curve.first, to: curv
 pub fn Range.last_entry(self, places: Places) -> Int {
   claim @curve.rounds_to(@to, places, result)
 
-  @curve.rounded(@to, places).to_integer().to_int() else panic("18 places fit in an Int")
+  @curve.entry(@to, places)
 }
 
 // Reads a plain decimal number. Returns none unless a table of this curve can start or end there.
