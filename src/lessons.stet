@@ -160,7 +160,11 @@ pub fn backward_example(
   ]
 }
 
-fn width_of_labels(longest: Size) -> Size { max(longest, 30) + 2 }
+// This has room for the longest label whose words never change, "true value, to 2 more places". So
+// only labels with figures need measuring, and most examples have their numbers in the same column.
+const min_label_width = 30
+
+fn width_of_labels(longest: Size) -> Size { max(longest, min_label_width) + 2 }
 
 fn sum_line(label: Str, label_width: Size, number: Str) -> Text {
   "    {label.pad_end(label_width)}{number}"

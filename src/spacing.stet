@@ -1,6 +1,6 @@
 // Divides a table's range into sections, each with the widest rows that its bend allows.
 import ./calculus { Column, Spot, chord_theorem, largest_bend }
-import ./curve { Argument, Curve, Places, Step, one }
+import ./curve { Argument, Curve, Places, Step, argument_places, one }
 import ./interval { Interval }
 import ./range { Range }
 import ./ratio { Ratio, fraction }
@@ -58,9 +58,10 @@ pub spec fn reach(found: [Section], start: Int, end: Int) -> Bool {
     and every k in 1..found.size { found[k].from == found[k - 1].to }
 }
 
-// Steps are 1, 2 or 5 times a power of ten, so that a reader can divide by one in their head.
+// Steps are 1, 2 or 5 times a power of ten, so that a reader can divide by one in their head. They
+// run from 1 down to an argument's last place, with three for each place.
 const round_steps: List<Step> =
-  List.filled_by(37, k => [10, 5, 2][k % 3] * one / Int(10).pow(k / 3 + 1))
+  List.filled_by(1 + 3 * argument_places, k => [10, 5, 2][k % 3] * one / Int(10).pow(k / 3 + 1))
 
 // The spacing may change at every multiple of the widest step: each tenth, or each whole degree.
 pub fn sections(range: Range, places: Places) -> List<Section> {

@@ -55,14 +55,6 @@ pub proof fn sizes_are_powers_of_two() {
 // if it's too close to halfway to tell.
 pub inline fn Wide.nearest(self) -> Int? {
   claim if result is some(rounded) {
-    every truth: Int {
-      if (truth - @value()).abs() <= tolerance() {
-        2 * (truth - rounded * word() * word()).abs() < word() * word()
-      }
-    }
-  }
-
-  claim if result is some(rounded) {
     2 * ((@value() - rounded * word() * word()).abs() + tolerance()) < word() * word()
   }
 
@@ -70,6 +62,8 @@ pub inline fn Wide.nearest(self) -> Int? {
     (2 * @value() - (2 * @whole + 1) * word() * word()).abs() <= 4 * tolerance()
   }
 
+  // The first test is true of every other entry, at random, so a branch on it alone would often be
+  // mispredicted. Unlike `and`, `&` doesn't ask for one.
   if (@high >= half - margin) & (@high <= half + margin) { return none }
   @whole + Int(@high >> 63)
 }

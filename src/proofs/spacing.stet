@@ -100,8 +100,8 @@ proof fn answer_is_within_stated_error(section: Section, column: Column, reader:
   )
 }
 
-// top / scale is `a` with both its parts multiplied by `factor`. So if either is within
-// error / parts of a whole number, the other is too.
+// top / scale is `a` with its top and bottom multiplied by `factor`. So if either is within
+// error / divisor of a whole number, the other is too.
 proof fn same_error_at_scale(
   a: Ratio,
   factor: Int,
@@ -109,9 +109,10 @@ proof fn same_error_at_scale(
   scale: Int,
   whole: Int,
   error: Int,
-  parts: Int,
+  divisor: Int,
 ) {
-  require factor > 0, parts > 0, top == a.top * factor, scale == a.bottom * factor
-  claim (parts * (whole * scale - top).abs() <= error * scale)
-    == (a.at_least(parts * whole - error, parts) and a.at_most(parts * whole + error, parts))
+  require factor > 0, divisor > 0, top == a.top * factor, scale == a.bottom * factor
+  claim (divisor * (whole * scale - top).abs() <= error * scale)
+    == (a.at_least(divisor * whole - error, divisor)
+      and a.at_most(divisor * whole + error, divisor))
 }
