@@ -72,20 +72,6 @@ test "prints the help, to the letter" with scenarios {
   })
 }
 
-test "the help describes --backwards" with scenarios {
-  with_tool(() => {
-    help = run_command("--help").stdout
-    expect help.contains("--backwards") and help.contains("finding x from its value")
-  })
-}
-
-test "the help describes --from and --to" with scenarios {
-  with_tool(() => {
-    help = run_command("--help").stdout
-    expect help.contains("--from X") and help.contains("--to X") and help.contains("of tenths")
-  })
-}
-
 test "giving the whole range is the same as giving neither option" with scenarios {
   (function, first, last) = each(("log", "1.0", "10"), ("sin", "0", "90.00"))
   ends = each("--from {first}", "--to {last}", "--to {last} --from {first}")
@@ -95,14 +81,19 @@ test "giving the whole range is the same as giving neither option" with scenario
   })
 }
 
-test "says when a table won't fit, and prints none of it" with scenarios {
+// A refusal says this and nothing else, and prints none of the table.
+fn check_refusal(arguments: Str, message: Str) {
   with_tool(() => {
-    expect run_command("log --places 7 --pages 12") == CommandResult {
-      exit_code: 1,
-      stderr: "tablemaker: log to 7 places won't fit: it needs 27 pages, and the limit is 12. "
-        + "A table to 6 places fits, in 10 pages.\n",
-    }
+    expect run_command(arguments)
+      == CommandResult { exit_code: 1, stderr: "tablemaker: {message}\n" }
   })
+}
+
+test "says when a table won't fit, and prints none of it" with scenarios {
+  check_refusal(
+    "log --places 7 --pages 12",
+    "log to 7 places won't fit: it needs 27 pages, and the limit is 12. A table to 6 places fits, in 10 pages.",
+  )
 }
 
 test "a refusal counts the backward lines, and says if the table fits without them" with scenarios {
@@ -124,10 +115,7 @@ test "a refusal counts the backward lines, and says if the table fits without th
       "log to 5 places won't fit: it needs 4 pages, and the limit is 1.",
     ),
   )
-  with_tool(() => {
-    expect run_command("{arguments} --backwards")
-      == CommandResult { exit_code: 1, stderr: "tablemaker: {message}\n" }
-  })
+  check_refusal("{arguments} --backwards", message)
 }
 
 test "a refusal counts and offers tables of the same range" with scenarios {
@@ -141,10 +129,7 @@ test "a refusal counts and offers tables of the same range" with scenarios {
       "log to 7 places won't fit: it needs 3 pages, and the limit is 2. A table to 6 places fits, in 1 page. Without --backwards, a table to 7 places fits, in 2 pages.",
     ),
   )
-  with_tool(() => {
-    expect run_command(arguments)
-      == CommandResult { exit_code: 1, stderr: "tablemaker: {message}\n" }
-  })
+  check_refusal(arguments, message)
 }
 
 test "a refusal offers the most places that fit, even more than were asked for" with scenarios {
@@ -170,10 +155,7 @@ test "a refusal offers the most places that fit, even more than were asked for" 
       "log to 5 places won't fit: it needs 2 pages, and the limit is 1. A table to 4 places fits, in 1 page. Without --backwards, a table to 5 places fits, in 1 page.",
     ),
   )
-  with_tool(() => {
-    expect run_command("{arguments} --backwards")
-      == CommandResult { exit_code: 1, stderr: "tablemaker: {message}\n" }
-  })
+  check_refusal("{arguments} --backwards", message)
 }
 
 type FewPages = Int where 1 <= it <= 3
@@ -192,9 +174,10 @@ test "an offer prints in the pages that it says" (
   with_tool(() => {
     refusal = run_command("{command} --places {places}").stderr
     (_, some(sentence)) = refusal.cut_text("A table to ") else return
-    words = sentence.words().list()
-    table = run_command("{command} --places {words[0]}")
-    expect table.exit_code == 0 and table.stdout.split(12).count() == words[4].to_int()
+    [offered_places, _, "fits,", "in", pages, ..] =
+      sentence.words().list() else panic("not an offer: {sentence}")
+    table = run_command("{command} --places {offered_places}")
+    expect table.exit_code == 0 and table.stdout.split(12).count() == pages.to_int()
   })
 }
 
