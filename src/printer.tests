@@ -17,12 +17,38 @@ fn number(text: Str, places: Size) -> Int {
   "{whole}{(fraction else "").pad_end(places, '0')}".to_int() else panic("{text} isn't a number")
 }
 
+// The text has to begin with the form's lines, word for word, where <name> stands for a figure.
+// Returns the figures by their names.
+fn figures(text: Str, form: Str) -> Map<Text, Text> {
+  var found = Map<Text, Text>()
+  lines = text.lines()
+  for line_index, line in form.lines() {
+    (words, patterns) = (lines[line_index].words().list(), line.words().list())
+    expect words.size == patterns.size
+    for index, pattern in patterns {
+      (before, some(rest)) = pattern.cut('<') else {
+        expect words[index] == pattern
+        continue
+      }
+
+      (name, some(after)) = rest.cut('>') else panic("a name ends with >")
+      expect words[index].starts_with(before) and words[index].ends_with(after)
+      found[name] = words[index].trim_prefix(before).trim_suffix(after)
+    }
+  }
+
+  found
+}
+
+const heading_form =
+  "<number>: x from <from> to <to> in steps of <step>. Error at most <error> units."
+
 fn read_rows(text: Str) -> List<Row> {
   var rows = List<Row>()
   for panel in text.split_text("\nSection ").list()[1..] {
     lines = panel.lines()
-    heading = lines[0].words().list()
-    (step, error_hundredths) = (number(heading[9].trim_suffix("."), 12), number(heading[13], 2))
+    heading = figures(lines[0], heading_form)
+    (step, error_hundredths) = (number(heading["step"], 12), number(heading["error"], 2))
     rule = lines.find_where(line => line.starts_with("---")) else panic("a panel has a rule")
     body = lines[rule + 1..].filter(line => not line.is_blank() and not line.contains("page"))
     for column in 0..=lines[rule].count("+") {
@@ -30,10 +56,11 @@ fn read_rows(text: Str) -> List<Row> {
       for line in body {
         cell = line.split('|').get(column) else continue
         fields = cell.words().list()
-        if fields[1].has('.') { full_entry = fields[1] }
-        entry = full_entry[..full_entry.size - fields[1].size] + fields[1]
+        [x, digits, ..] = fields else panic("a row has an x and an entry")
+        if digits.has('.') { full_entry = digits }
+        entry = full_entry[..full_entry.size - digits.size] + digits
         rows.push(Row {
-          x: number(fields[0], 12),
+          x: number(x, 12),
           entry: number(entry.replace(".", ""), 0),
           difference: fields.get(2).map(field => number(field, 0)),
           step,
@@ -121,23 +148,34 @@ fn printed_panel(design: Design, section_index: Int, panel_index: Int) -> Text {
   page.text.utf8_lossy()
 }
 
+const example_form = """
+  <x> is <fraction> of a step past the row for <row_x>.
+      that row's entry                             <entry>
+      <factor> * <d> = <product>, rounded         +<added>
+      <function> <argument>                        <answer>
+      true value, to 2 more places                 <truth>
+  """
+
+fn example_figures(text: Str) -> Map<Text, Text> {
+  (_, some(example)) = text.cut_text("Example: ") else panic("a section opens with an example")
+  figures(example, example_form)
+}
+
 // Works the example from the printed rows, and compares each of its figures.
 fn check_example(design: Design, text: Str, rows: [Row]) {
-  (_, some(example)) = text.cut_text("Example: ") else panic("a section opens with an example")
-  lines = example.lines().map(line => line.words().list())
-  x = number(lines[0][0], 12)
+  said = example_figures(text)
+  (x, hundredths) = (number(said["x"], 12), number(said["fraction"], 2))
   row = rows.last_where(row => row.x <= x) else panic("the example's row is on its page")
   difference = row.difference else panic("the example is between two rows")
-  hundredths = number(lines[0][2], 2)
   added = (hundredths * difference + 50) / 100
   expect 100 * (x - row.x) == hundredths * row.step
-  expect number(lines[0][10].trim_suffix("."), 12) == row.x
-  expect number(lines[1][3], design.places) == row.entry
-  expect number(lines[2][0], 2) == hundredths and number(lines[2][2], 0) == difference
-  expect number(lines[2][4].trim_suffix(","), 2) == hundredths * difference
-  expect lines[2][6] == "+{added}"
-  expect lines[3][0] == design.range.curve.name and number(lines[3][1], 12) == x
-  expect number(lines[3][2], design.places) == row.entry + added
+  expect number(said["row_x"], 12) == row.x
+  expect number(said["entry"], design.places) == row.entry
+  expect number(said["factor"], 2) == hundredths and number(said["d"], 0) == difference
+  expect number(said["product"], 2) == hundredths * difference
+  expect said["added"] == "{added}"
+  expect said["function"] == design.range.curve.name and number(said["argument"], 12) == x
+  expect number(said["answer"], design.places) == row.entry + added
 }
 
 fn fine_number(text: Str) -> i128 {
@@ -147,51 +185,64 @@ fn fine_number(text: Str) -> i128 {
 
 fn places_in(text: Str) -> Size { (text.cut('.').1 else "").size }
 
+// The second example comes straight after the first, and a blank line.
+fn backward_figures(text: Str, has_difference: Bool) -> Map<Text, Text> {
+  (_, some(examples)) = text.cut_text("Example: ") else panic("a section opens with an example")
+  division = if has_difference { "<dividend> / <d>, rounded" } else { "no d, so add nothing" }
+  form = """
+    Backwards: <value> is <units> <noun> past the row for <row_x>.
+        {division}                     <fraction>
+        <start> + <factor> * <step>    <found>
+        true x, to 2 more places       <truth>
+    """
+  figures(examples.lines()[example_form.lines().size + 1..].join("\n"), form)
+}
+
 // Reads the first example's answer backwards from the printed rows, and compares each figure.
 fn check_backward_example(design: Design, text: Str, rows: [Row]) {
-  (_, some(examples)) = text.cut_text("Example: ") else panic("a section opens with an example")
-  lines = examples.lines().map(line => line.words().list())
-  value = number(lines[3][2], design.places)
+  answer = example_figures(text)["answer"]
+  value = number(answer, design.places)
   row = rows.last_where(row => row.entry <= value) else panic("the example's row is on its page")
   units = value - row.entry
-  expect lines[6][0] == "Backwards:" and lines[6][1] == lines[3][2] and lines[6][3] == "{units}"
-  expect number(lines[6][9].trim_suffix("."), 12) == row.x
+  said = backward_figures(text, has_difference: row.difference is not none)
+  expect said["value"] == answer and said["units"] == "{units}"
+  expect number(said["row_x"], 12) == row.x
 
   var digits = 0, numerator = 0
   if row.difference is some(difference) {
     expect units < difference
-    expect lines[7][0] == "{units}" and lines[7][2] == "{difference}," and lines[7].size == 5
+    expect said["dividend"] == "{units}" and said["d"] == "{difference}"
     digits = "{difference}".size
     numerator = units.mul_div(Int(10).pow(digits), difference, :half_up)
       else panic("it's below the denominator")
   } else {
     expect design.range != whole(design.range.curve)
-    expect units == 0 and lines[7].join(" ") == "no d, so add nothing 0"
+    expect units == 0 and said["fraction"] == "0"
   }
 
   denominator = Int(10).pow(digits)
-  (fraction, step, found, truth) =
-    (lines[7][lines[7].size - 1], lines[8][4], lines[8][5], lines[9][6])
-  expect number(fraction, digits) == numerator and places_in(fraction) == digits
-  expect number(lines[8][0], 12) == row.x
-    and lines[8][2] == fraction
-    and number(step, 12) == row.step
-  expect fine_number(found) == fine(row.x) + fine(row.step) / denominator * numerator
-  expect places_in(found) == digits + places_in(step) and places_in(truth) == places_in(found) + 2
+  expect number(said["fraction"], digits) == numerator and places_in(said["fraction"]) == digits
+  expect number(said["start"], 12) == row.x and number(said["step"], 12) == row.step
+  expect said["factor"] == said["fraction"]
+  expect fine_number(said["found"]) == fine(row.x) + fine(row.step) / denominator * numerator
+  expect places_in(said["found"]) == digits + places_in(said["step"])
+  expect places_in(said["truth"]) == places_in(said["found"]) + 2
+  check_true_x(design.range.curve, design.places, value, said["truth"])
+}
 
-  curve = design.range.curve
-  half = fine_unit(places_in(truth)) / 2
+// The curve passes the value within half of the last place that's printed.
+fn check_true_x(curve: Curve, places: Places, value: Int, printed_x: Str) {
+  half = fine_unit(places_in(printed_x)) / 2
   for (offset, is_above) in [(-half, false), (half, true)] {
-    x = fine_number(truth) + offset
+    x = fine_number(printed_x) + offset
 
     // The values 0 and 1 are at the curve's own ends, and there's no halfway point beyond those.
     if x < fine(curve.first) or x > fine(curve.last) {
-      expect value == if is_above { Int(10).pow(design.places) } else { 0 }
+      expect value == if is_above { Int(10).pow(places) } else { 0 }
       continue
     }
 
-    halfway = curve.fine_value(x).in_units(design.places)
-    expect halfway.is_at_least(value) == is_above
+    expect curve.fine_value(x).in_units(places).is_at_least(value) == is_above
   }
 }
 
