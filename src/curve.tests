@@ -2,7 +2,7 @@ import ./interval { natural }
 import ./range { whole }
 import ./spacing { sections }
 
-test "matches the printed tables of old" {
+test "rounded values match the printed tables of old" {
   expect Curve.log.rounded(2 * one, 7) == natural(3010300)
   expect Curve.log.rounded(7 * one, 14) == natural(84509804001426)
   expect Curve.log.rounded(10 * one, 5) == natural(100000)
@@ -12,14 +12,14 @@ test "matches the printed tables of old" {
 }
 
 // The expected digits come from mpmath.
-test "takes an x of 24 places" {
+test "a curve has the right value at an x of 24 places" {
   expect Curve.log.fine_value(9_876543210987654321098765).in_units(30).nearest()
     == natural(994604968162151965677358425916)
   expect Curve.sin.fine_value(76_543210987654321098765432).in_units(30).nearest()
     == natural(972545702275096200617729545904)
 }
 
-test "adds bits until the rounding is settled" {
+test "a value gets more bits until its rounding is settled" {
   curve = each(Curve.all)
   expect curve.value_by(Series.new(16), 3 * one).in_units(18).nearest() is none
   expect curve.rounded_from(Series.new(16), 3 * one, 18) == curve.rounded(3 * one, 18)
@@ -40,7 +40,7 @@ test "a derivative's bound holds the differences" (curve: Curve, order: Order, a
   expect column[0].magnitude.compare(bound.high) <= 0
 }
 
-test "the bounds are no looser than they need to be" {
+test "the derivatives' bounds are no looser than they need to be" {
   // 1 / (4 ln 10), 7! / ln 10, (pi / 180)^2 / 2 and pi / 180
   expect Curve.log.derivative_bound(2, one, 2 * one, 3 * one).in_units(6).ceiling()
     == natural(108574)

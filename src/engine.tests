@@ -19,7 +19,7 @@ type StepPower = Int where 0 <= it <= 8
 type Cell = Int where 0 <= it < 90
 type Cut = Int where 0 <= it <= 30
 
-test "gives the plain version's entries" (
+test "the engine gives the same entries as the series alone" (
   curve: Curve,
   places: Places,
   power: StepPower,
@@ -35,14 +35,14 @@ test "gives the plain version's entries" (
   expect entries == plain_entries(curve, places, step, from, count)
 }
 
-test "restarts many times in a seven-place table, and stays right" {
+test "the engine restarts many times in a seven-place table, and stays right" {
   var engine = Engine(:log, 7, one / 2000, one, 2 * one), entries = List.filled(600, 0)
   expect 50 < engine.run_length < 200
   engine.fill(edit entries)
   expect entries == plain_entries(:log, 7, one / 2000, one, 600)
 }
 
-test "asks the series about an entry that's close to halfway" {
+test "the engine asks the series about an entry that's close to halfway" {
   // The registers are set just on the wrong side of log 2 = 0.30103.
   var engine = Engine(:log, 1, one / 10, 2 * one, 3 * one), entries = [0]
   engine.left_in_run = 1

@@ -24,7 +24,7 @@ expect title(Range { curve: :log, from: 2 * one, to: 22 * one / 10 }, 7)
 expect heading(2, section)
   == "Section 2: x from 1.1 to 2.1 in steps of 0.01. Error at most 1.45 units."
 
-test "a worked example" {
+test "a worked example reads past the fourth row, and shows each step" {
   expect first_example(five_place_logs, 1, [4139, 4532, 4922, 5308, 5690, 6070]) == [
     "",
     "Example: 1.1337 is 0.37 of a step past the row for 1.13.",
@@ -41,7 +41,7 @@ test "a section of one row has an example too" {
 }
 
 // test/instructions.py follows these words, and checks where they lead.
-test "the instructions, word for word" {
+test "the instructions for reading between rows are right, word for word" {
   expect instructions(whole(:log), 5) == [
     "",
     "Every entry is correctly rounded. Read down each column. Where an entry's first",

@@ -279,13 +279,19 @@ test "in every table, each section's first, middle and last pages read back" {
   check_sections(whole(each(Curve.all)), each(1..=max_places), backwards: each(false, true))
 }
 
-test "so do those of a part" (curve: Curve, places: Places, a: Mark, b: Mark, backwards: Bool) {
+test "in a part, each section's first, middle and last pages read back" (
+  curve: Curve,
+  places: Places,
+  a: Mark,
+  b: Mark,
+  backwards: Bool,
+) {
   set_time_limit(120s)
   check_sections(between(curve, a, b) else return, places, backwards)
 }
 
 // Entries repeat in these, so an example's answer can be the closing row's.
-test "so do those of every short part with few places" {
+test "in every short part with few places, the rows and both examples read back" {
   set_time_limit(120s)
   (curve, places, length) = (each(Curve.all), each(1..=4), each(1, 2, 5, 19))
   for start in 0..=90 - length {

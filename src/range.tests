@@ -1,4 +1,4 @@
-test "leading and trailing zeros don't matter" {
+test "an end's leading and trailing zeros don't matter" {
   zeros = "0".repeat(40)
   text = each("2", "2.0", "2.00", "02", "2.{zeros}", "{zeros}2")
   expect parse_end(each(Curve.all), text) == 2 * one
@@ -12,13 +12,13 @@ test "every hundredth is an end only if it's a tenth or a degree of the table" {
   }
 }
 
-test "anything but a plain decimal number is refused" {
+test "an end that isn't a plain decimal number is refused" {
   text =
     each("", ".", "2.", ".0", "2..0", "2.0.0", "+2", "-0", "2.-0", " 2", "2 ", "2e0", "2,0", "x")
   expect parse_end(each(Curve.all), text) is none
 }
 
-test "a long number isn't cut short or wrapped" {
+test "an end with many digits isn't cut short or wrapped" {
   text = each("2.{"0".repeat(40)}1", "9223372036854775807", "18446744073709551618")
   expect parse_end(each(Curve.all), text) is none
 }

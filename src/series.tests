@@ -10,7 +10,7 @@ fn Interval.overlaps(self, other: Interval) -> Bool {
 }
 
 // The expected digits come from bc.
-test "agrees with another calculator to fifty places" {
+test "the series agree with another calculator to fifty places" {
   expect fifty_places(series.ln_10) == "230258509299404568401799145468436420760110148862877"
   expect fifty_places(series.degree) == "1745329251994329576923690768488612713442871888542"
   expect fifty_places(series.log(2, 1)) == "30102999566398119521373889472449302676818988146211"
@@ -20,7 +20,7 @@ test "agrees with another calculator to fifty places" {
   expect fifty_places(series.sine(899, 10)) == "99999847691328769880290124792571276566128769071419"
 }
 
-test "holds the values that are exact" {
+test "the series' intervals hold the values that are exact" {
   expect series.log(1, 1).overlaps(Interval.ratio(0, 1, 256))
   expect series.log(10, 1).overlaps(Interval.ratio(1, 1, 256))
   expect series.sine(0, 1).overlaps(Interval.ratio(0, 1, 256))

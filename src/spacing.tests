@@ -3,7 +3,7 @@ import ./curve { max_places }
 import ./helpers { Mark, between }
 import ./range { whole }
 
-test "five-place logarithms" {
+test "five-place logarithms have four sections, with ever wider steps" {
   // The bend is 10^5 step^2 / (8 x^2 ln 10) units, at each section's first x.
   tenth = one / 10
   expect sections(whole(:log), 5) == [

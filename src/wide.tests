@@ -11,7 +11,7 @@ test "a Nat's limbs become the words" {
   expect Wide.from_scaled(Nat.zero()) == Wide {}
 }
 
-test "rounds unless it's close to halfway" {
+test "a Wide is rounded unless it's close to halfway" {
   expect Wide { whole: 4, high: half - margin - 1, low: full }.nearest() == 4
   expect Wide { whole: 4, high: half - margin }.nearest() is none
   expect Wide { whole: 4, high: half + margin }.nearest() is none

@@ -3,7 +3,7 @@ import ./curve { Curve, fine_one, max_places, one }
 import ./helpers { Mark, between }
 import ./range { whole }
 
-test "five-place logarithms" {
+test "five-place logarithms list four errors in x" {
   (tenth, unit) = (one / 10, fine_one / 100_000)
   expect errors_in_x(whole(:log), 5, 150) == [
     XError { from: 10 * tenth, to: 14 * tenth, error: 5 * unit },
@@ -76,7 +76,12 @@ test "each tenth or degree has the smallest round width that rises enough" {
   _ = check_against_model(whole(each(Curve.all)), each(1..=max_places), each(101, 150))
 }
 
-test "so does each of a part" (curve: Curve, places: Places, a: Mark, b: Mark) {
+test "in a part, each tenth or degree has the smallest round width that rises enough" (
+  curve: Curve,
+  places: Places,
+  a: Mark,
+  b: Mark,
+) {
   range = between(curve, a, b) else return
   _ = check_against_model(range, places, each(101, 150))
 }
