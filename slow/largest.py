@@ -1,14 +1,14 @@
 #!/usr/bin/env python3
 """Runs the longest tables and parts to their ends, and checks pages all the way through.
 
-It takes several minutes. Set PROGRAM to the built program.
+It takes twenty minutes or more. Set PROGRAM to the built program.
 """
 import pathlib
 import sys
 from decimal import Decimal
 
 sys.path.insert(0, str(pathlib.Path(__file__).resolve().parent.parent / "test"))
-from reader import check_sample
+from helpers.page_checks import check_sample
 
 for function in ["log", "sin"]:
     for places in range(15, 19):

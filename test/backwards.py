@@ -1,119 +1,9 @@
 #!/usr/bin/env python3
-"""Reads the printed tables backwards as instructed, and checks each x against its listed error."""
-import bisect
-import functools
-import itertools
-import math
-import re
-from decimal import ROUND_HALF_DOWN, ROUND_HALF_UP, Decimal
+"""Reads whole tables backwards, then values from outside them, and then README.md's product."""
+from decimal import ROUND_HALF_UP, Decimal
 
-from reader import HEADING, RANGES, is_true_x_within, read_pages, read_rows, rounded, true_value
-
-# Table.find_x and the checks of other values do what these sentences say.
-INSTRUCTIONS = """
-To read backwards, from a value of {places}{limit} to its x:
-  1. Find the last row whose entry is not above your value.
-  2. Count the units from that entry to your value.
-  3. Divide by the row's d, and round to as many places as d has digits.
-  4. Add that fraction of a step to the row's x. If it has no d, add nothing.
-{other_values}
-If your value is exact, the x that you find has an error of at most:
-"""
-OTHER_VALUES = {
-    "log": "For other logs, add or subtract 1s to reach 0 to 1. Move the point of x, and of\n"
-    "its error, one place right for each 1 subtracted, or left for each 1 added.",
-    "sin": "For a negative sine, change the sign of x. 180 - x has the same sine as x, and\n"
-    "90 - x has that value as its cosine.",
-}
-ERROR_LINE = re.compile(r"    (\S+) for x from (\S+) to (\S+)")
-PIECE = {"log": Decimal("0.1"), "sin": Decimal(1)}
-ROUGH_INVERSE = {"log": lambda y: 10**y, "sin": lambda y: math.degrees(math.asin(y))}
-
-
-def numbers(match):
-    return tuple(map(Decimal, match.groups()))
-
-
-class Table:
-    def __init__(self, function, places, part=None):
-        self.function, self.places, self.unit = function, places, Decimal(10) ** -places
-        self.first, self.last = map(Decimal, part or RANGES[function])
-        pages = read_pages(function, places, backwards=True, part=part)
-        self.panels = [panel for page in pages for panel in page.split("\nSection ")[1:]]
-        self.sections = {numbers(HEADING.match(panel)) for panel in self.panels}
-        self.first_entry, self.last_entry = self.rows(0)[0][1], self.rows(-1)[-1][1]
-        instructions = INSTRUCTIONS.format(
-            places=f"{places} place{'s' * (places > 1)}",
-            limit=" (up to the last entry)" * (self.last_entry < 1),
-            other_values=OTHER_VALUES[function],
-        )
-        self.listed = pages[0].split(instructions)[1].partition("\nSection ")[0].splitlines()
-        self.errors = [numbers(ERROR_LINE.fullmatch(line)) for line in self.listed]
-
-    @functools.cache
-    def rows(self, index):
-        return list(read_rows(self.panels[index]))
-
-    def find_x(self, value, halves):
-        indexes = range(len(self.panels))
-        index = bisect.bisect_right(indexes, value, key=lambda k: self.rows(k)[0][1]) - 1
-        rows = self.rows(index)
-        x, entry, d = rows[bisect.bisect_right(rows, value, key=lambda row: row[1]) - 1]
-        if d is None:
-            return x
-        fraction = ((value - entry) / self.unit / d).quantize(Decimal(10) ** -len(str(d)), halves)
-        return x + fraction * Decimal(HEADING.match(self.panels[index])[3])
-
-    def error_at(self, x):
-        """Where two lines meet, both errors have to hold."""
-        return min(error for error, start, end in self.errors if start <= x <= end)
-
-
-def modeled_list(table):
-    """Works out the list from the rule's words, trying every width for every piece."""
-    function, piece = table.function, PIECE[table.function]
-    first, last = table.first, table.last
-    needed = max(error for *_, error in table.sections) * table.unit
-    widths = [Decimal(digit).scaleb(power) for power in range(-20, 2) for digit in (1, 2, 5)]
-
-    def rise(upper, width):
-        start = upper if upper + width <= last else last - width
-        start = max(start, Decimal(RANGES[function][0]))
-        return true_value(function, start + width) - true_value(function, start)
-
-    def error(upper):
-        return next(width for width in widths if rise(upper, width) >= needed)
-
-    uppers = [first + k * piece for k in range(1, int((last - first) / piece) + 1)]
-    for width, pieces in itertools.groupby(uppers, error):
-        pieces = list(pieces)
-        start, end = (pieces[0] - piece).normalize(), pieces[-1].normalize()
-        yield f"    {width:f} for x from {start:f} to {end:f}"
-
-
-def values_to_try(table):
-    """Every value of a short table. In a longer one, those around each tenth or degree."""
-    values = range(int(table.first_entry / table.unit), int(table.last_entry / table.unit) + 1)
-    if table.places <= 5:
-        return values
-    first, piece = RANGES[table.function][0], PIECE[table.function]
-    edges = [int(true_value(table.function, first + k * piece) / table.unit) for k in range(91)]
-    offsets = {sign * round(1.3**k) for k in range(50) for sign in (1, -1)} | {0}
-    return {edge + offset for edge in edges for offset in offsets if edge + offset in values}
-
-
-def check_table(function, places, part=None):
-    table = Table(function, places, part)
-    assert table.listed == list(modeled_list(table)), (function, places, part)
-    for units in values_to_try(table):
-        value = units * table.unit
-        for x in {table.find_x(value, halves) for halves in (ROUND_HALF_UP, ROUND_HALF_DOWN)}:
-            error = table.error_at(x)
-
-            # Floating point settles the x that aren't close to their error, in the shorter tables.
-            rough_error = abs(ROUGH_INVERSE[function](float(value)) - float(x))
-            if places > 10 or rough_error > 0.99 * float(error):
-                assert is_true_x_within(function, value, x, error), (function, part, value)
+from helpers.backward_checks import Table, check_backward_readings
+from helpers.curves import rounded, true_value
 
 
 def check_other_values():
@@ -141,9 +31,8 @@ def check_product_in_the_guide():
     assert (x, logs.error_at(x)) == (Decimal("1.59199"), Decimal("0.0001"))
 
 
-if __name__ == "__main__":
-    for function in ["log", "sin"]:
-        for places in range(1, 13):
-            check_table(function, places)
-    check_other_values()
-    check_product_in_the_guide()
+for function in ["log", "sin"]:
+    for places in range(1, 13):
+        check_backward_readings(function, places)
+check_other_values()
+check_product_in_the_guide()

@@ -4,12 +4,12 @@
 Floating point is good to a thousandth of a unit here, so it settles the entries that are at least a
 hundredth from halfway. Decimal arithmetic settles the rest.
 """
-import math
 from decimal import Decimal
 
-from reader import RANGES, read_pages, read_rows, rounded, true_value
+from helpers.curves import RANGES, ROUGH, rounded, true_value
+from helpers.pages import read_rows
+from helpers.program import read_pages
 
-ROUGH = {"log": math.log10, "sin": lambda x: math.sin(math.radians(x))}
 ENGINE_TOLERANCE = Decimal(1) / 65536
 
 

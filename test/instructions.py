@@ -12,8 +12,9 @@ import re
 from decimal import ROUND_HALF_DOWN, ROUND_HALF_UP, Decimal
 from typing import NamedTuple
 
-from parts import between
-from reader import HEADING, RANGES, read_pages, read_rows, start, true_value
+from helpers.curves import RANGES, ROUGH, between, true_value
+from helpers.pages import HEADING, read_rows
+from helpers.program import first_page, read_pages
 
 INSTRUCTIONS = re.compile(
     r"(?P<subject>COMMON LOGARITHMS|SINES OF DEGREES) TO (?P<places>\d+) PLACES?"
@@ -39,11 +40,6 @@ FIND_ROW = {
     "first row whose x is above": bisect.bisect_right,
 }
 SIDE = re.compile(r"(-?)(log|sin|cos) (\d*x|\(.*\))(?: \+ (\d+))?")
-FUNCTIONS = {
-    "log": math.log10,
-    "sin": lambda x: math.sin(math.radians(x)),
-    "cos": lambda x: math.cos(math.radians(x)),
-}
 
 # What a reader may ask of each table: numbers of any size, and two turns in either direction.
 ANY_ARGUMENT = {
@@ -85,7 +81,7 @@ class Side(NamedTuple):
     added: int
 
     def value(self, x):
-        return self.sign * FUNCTIONS[self.function](self.scale * x + self.shift) + self.added
+        return self.sign * ROUGH[self.function](self.scale * x + self.shift) + self.added
 
 
 def read_side(formula):
@@ -172,16 +168,11 @@ def follow_instructions(function, places, pages, beyond_the_table, part=None):
 
     for wanted, argument in beyond_the_table:
         x, times, added = bring_into_table(function, identities, wanted, argument)
-        truth = Decimal(FUNCTIONS[wanted](float(argument)))
+        truth = Decimal(ROUGH[wanted](float(argument)))
         for answer, error in look_up(x):
             assert abs(times * answer + added - truth) <= error, (places, part, wanted, argument)
 
     assert (said["from"], said["to"]) == (said["title_from"], said["title_to"]), opening
-
-
-def first_page(function, places, backwards, part):
-    with start(function, places, backwards, part) as process:
-        return process.stdout.read(81 * 60 + 1).decode().partition("\f")[0]
 
 
 def check_instructions(function, places, backwards=False, part=None):

@@ -1,12 +1,10 @@
 #!/usr/bin/env python3
 """Checks the built program's parts against its whole tables, and reads them in both directions."""
-from backwards import PIECE, check_table
-from reader import RANGES, check_sample, check_whole_table, read_pages, read_rows
-
-
-def between(function, start, end):
-    """Takes the ends as counts of tenths or degrees from the whole table's start."""
-    return tuple(RANGES[function][0] + mark * PIECE[function] for mark in (start, end))
+from helpers.backward_checks import check_backward_readings
+from helpers.curves import between
+from helpers.page_checks import check_every_page, check_sample
+from helpers.pages import read_rows
+from helpers.program import read_pages
 
 
 def rows_of(function, places, part=None):
@@ -22,15 +20,14 @@ def check_parts(function, places, marks):
         within = [row for row in whole if first <= row[0] <= last]
         wanted = [(x, entry, d if x < last else None) for x, entry, d in within]
         assert rows_of(function, places, part) == wanted, (function, places, part)
-        check_whole_table(function, places, backwards=True, part=part)
-        check_table(function, places, part)
+        check_every_page(function, places, backwards=True, part=part)
+        check_backward_readings(function, places, part)
 
 
-if __name__ == "__main__":
-    for function in ["log", "sin"]:
-        # With few places, a last entry's true x can be well past the end, so every end is tried.
-        for places in range(1, 5):
-            check_parts(function, places, [(max(end - 7, 0), end) for end in range(1, 91)])
-        for places in range(5, 9):
-            check_parts(function, places, [(0, 1), (1, 11), (6, 32), (88, 89), (89, 90)])
-        check_sample(function, 18, interval=100, backwards=True, part=between(function, 88, 89))
+for function in ["log", "sin"]:
+    # With few places, a last entry's true x can be well past the end, so every end is tried.
+    for places in range(1, 5):
+        check_parts(function, places, [(max(end - 7, 0), end) for end in range(1, 91)])
+    for places in range(5, 9):
+        check_parts(function, places, [(0, 1), (1, 11), (6, 32), (88, 89), (89, 90)])
+    check_sample(function, 18, interval=100, backwards=True, part=between(function, 88, 89))

@@ -1,13 +1,11 @@
 """Checks printed pages as a reader sees them, against Python's decimal arithmetic."""
-import os
 import re
-import subprocess
-from decimal import ROUND_HALF_UP, Decimal, getcontext
+from decimal import Decimal
 
-getcontext().prec = 50
-PI = Decimal("3.14159265358979323846264338327950288419716939937510")
-RANGES = {"log": (1, 10), "sin": (0, 90)}
-HEADING = re.compile(r"\d+: x from (\S+) to (\S+) in steps of (\S+)\. Error at most (\S+) units\.")
+from .curves import RANGES, is_true_x_within, rounded, true_value
+from .pages import HEADING, read_rows
+from .program import read_pages, start
+
 EXAMPLE = re.compile(
     r"Example: (\S+) is (\S+) of a step past the row for (\S+)\.\n"
     r".* (\S+)\n +(\S+) \* (\d+) = (\S+), rounded +\+(\d+)\n.* (\S+)\n.* (\S+)\n"
@@ -18,35 +16,6 @@ BACKWARD_EXAMPLE = re.compile(
     r"(    \4 \+ \7 \* (\S+) +)(\S+)\n"
     r"(    true x, to 2 more places +)(\S+)\n\n"
 )
-
-
-def true_value(function, x):
-    if function == "log":
-        return x.log10()
-    angle = x * PI / 180
-    total, term = Decimal(0), angle
-    for n in range(1, 50, 2):
-        total += term
-        term *= -angle * angle / ((n + 1) * (n + 2))
-    return total
-
-
-def rounded(value, unit=Decimal(1)):
-    return value.quantize(unit, ROUND_HALF_UP)
-
-
-def read_rows(panel):
-    """Yields (x, entry, difference), down one column and then the next."""
-    rule, *lines = panel[panel.index("\n---") + 1:].splitlines()
-    lines = [line.split("|") for line in lines if line]
-    for column in range(rule.count("+") + 1):
-        full = None
-        for cells in lines:
-            if column < len(cells):
-                x, digits, *difference = cells[column].split()
-                full = digits if "." in digits else full
-                entry = full[:-len(digits)] + digits
-                yield Decimal(x), Decimal(entry), int(difference[0]) if difference else None
 
 
 def check_example(function, unit, step, rows, example):
@@ -60,13 +29,6 @@ def check_example(function, unit, step, rows, example):
 
 def places_in(number):
     return len(number.partition(".")[2])
-
-
-def is_true_x_within(function, value, x, error):
-    first, last = RANGES[function]
-    return (x - error <= first or true_value(function, x - error) <= value) and (
-        x + error >= last or true_value(function, x + error) >= value
-    )
 
 
 def check_backward_example(function, unit, step, rows, panel):
@@ -123,22 +85,7 @@ def check_page(function, places, page, backwards=False, part=None):
     return first, expected
 
 
-def start(function, places, backwards=False, part=None):
-    """`part` is the first and last x, if it's not the whole table."""
-    command = [os.environ["PROGRAM"], function, "--places", str(places), "--pages", "99999999"]
-    if part:
-        command += ["--from", str(part[0]), "--to", str(part[1])]
-    return subprocess.Popen(command + ["--backwards"] * backwards, stdout=subprocess.PIPE)
-
-
-def read_pages(function, places, backwards=False, part=None):
-    with start(function, places, backwards, part) as process:
-        pages = process.stdout.read().decode().split("\f")
-    assert process.returncode == 0
-    return pages
-
-
-def check_whole_table(function, places, backwards=False, part=None):
+def check_every_page(function, places, backwards=False, part=None):
     pages = read_pages(function, places, backwards, part)
     expected = (part or RANGES[function])[0]
     for number, page in enumerate(pages, 1):
