@@ -23,7 +23,7 @@ def check_other_values():
 
 def check_product_in_the_guide():
     logs = Table("log", 5)
-    rows = {x: (entry, d) for index in range(len(logs.panels)) for x, entry, d in logs.rows(index)}
+    rows = {row.x: (row.entry, row.difference) for panel in logs.panels for row in panel.rows}
     quoted = [("1.59", "0.20140", 272), ("2.34", "0.36922", 369), ("6.75", "0.82930", 321)]
     for x, entry, d in quoted:
         assert rows[Decimal(x)] == (Decimal(entry), d)

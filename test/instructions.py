@@ -13,13 +13,13 @@ from decimal import ROUND_HALF_DOWN, ROUND_HALF_UP, Decimal
 from typing import NamedTuple
 
 from helpers.curves import RANGES, ROUGH, between, true_value
-from helpers.pages import HEADING, read_rows
+from helpers.pages import opening_of, rows_on
 from helpers.program import first_page, read_pages
 
 INSTRUCTIONS = re.compile(
     r"(?P<subject>COMMON LOGARITHMS|SINES OF DEGREES) TO (?P<places>\d+) PLACES?"
     r"(?:, FROM (?P<title_from>[\d.]+) TO (?P<title_to>[\d.]+))? page 1 of \d+ "
-    # read_rows does what these sentences say.
+    # Panel.rows does what these sentences say.
     r"Every entry is correctly rounded\. Read down each column\. Where an entry's first digits are "
     r"blank, take them from the nearest full entry above it\. "
     r"Column d is the difference to the next entry, in units of (?P<unit>[\d.]+)\. "
@@ -55,21 +55,6 @@ ANY_ARGUMENT = {
         for past in ("-0.013", "0", "6.283")
     ],
 }
-
-
-class Row(NamedTuple):
-    x: Decimal
-    entry: Decimal
-    difference: int
-    step: Decimal
-    error: Decimal
-
-
-def rows_on(pages):
-    for page in pages:
-        for panel in page.split("\nSection ")[1:]:
-            _, _, step, error = map(Decimal, HEADING.match(panel).groups())
-            yield from (Row(*row, step, error) for row in read_rows(panel))
 
 
 class Side(NamedTuple):
@@ -126,7 +111,7 @@ def numbers_outside(function, part):
 
 def follow_instructions(function, places, pages, beyond_the_table, part=None):
     """Each answer is within its error, unless the page rightly says that the number is outside."""
-    opening = " ".join(re.split(r"\nSection |\nTo read backwards", pages[0])[0].split())
+    opening = " ".join(opening_of(pages[0]).partition("\nTo read backwards")[0].split())
     said = INSTRUCTIONS.fullmatch(opening)
     assert said, opening
     assert (SUBJECTS[said["subject"]], int(said["places"])) == (function, places)
@@ -145,14 +130,14 @@ def follow_instructions(function, places, pages, beyond_the_table, part=None):
             assert not first <= x <= last, f"{x} is turned away, but is from {first} to {last}"
             return
         row = rows[FIND_ROW[said["row"]](xs, x)]
-        fraction = (x - row.x) / row.step
+        fraction = (x - row.x) / row.section.step
         assert 0 <= fraction < 1, f"{x} isn't a fraction of a step past {row.x}"
         assert row.difference is not None or x == row.x, f"{x} is past the closing row, {row.x}"
         product = row.difference * fraction if fraction else fraction
         for halves in (ROUND_HALF_UP, ROUND_HALF_DOWN):
-            yield row.entry + sign * product.quantize(1, halves) * unit, row.error * unit
+            yield row.entry + sign * product.quantize(1, halves) * unit, row.section.error * unit
 
-    between_rows = [row.x + row.step * share / 100 for row in rows[:-1] for share in (1, 50, 99)]
+    between_rows = [row.x + row.section.step * share / 100 for row in rows[:-1] for share in (1, 50, 99)]
     for x in xs + between_rows + numbers_outside(function, part):
         truth = true_value(function, x)
         for answer, error in look_up(x):

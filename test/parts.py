@@ -3,23 +3,18 @@
 from helpers.backward_checks import check_backward_readings
 from helpers.curves import between
 from helpers.page_checks import check_every_page, check_sample
-from helpers.pages import read_rows
+from helpers.pages import rows_on
 from helpers.program import read_pages
 
 
-def rows_of(function, places, part=None):
-    pages = read_pages(function, places, part=part)
-    panels = [panel for page in pages for panel in page.split("\nSection ")[1:]]
-    return [row for panel in panels for row in read_rows(panel)]
-
-
 def check_parts(function, places, marks):
-    whole = rows_of(function, places)
+    whole = list(rows_on(read_pages(function, places)))
     for start, end in marks:
         first, last = part = between(function, start, end)
-        within = [row for row in whole if first <= row[0] <= last]
-        wanted = [(x, entry, d if x < last else None) for x, entry, d in within]
-        assert rows_of(function, places, part) == wanted, (function, places, part)
+        within = [row for row in whole if first <= row.x <= last]
+        wanted = [(x, entry, d if x < last else None) for x, entry, d, _ in within]
+        printed = rows_on(read_pages(function, places, part=part))
+        assert [(x, entry, d) for x, entry, d, _ in printed] == wanted, (function, places, part)
         check_every_page(function, places, backwards=True, part=part)
         check_backward_readings(function, places, part)
 

@@ -1,12 +1,11 @@
 """Reads a printed table backwards as instructed, and checks each x against its listed error."""
 import bisect
-import functools
 import itertools
 import re
 from decimal import ROUND_HALF_DOWN, ROUND_HALF_UP, Decimal
 
 from .curves import PIECE, RANGES, ROUGH_INVERSE, is_true_x_within, true_value
-from .pages import HEADING, read_rows
+from .pages import opening_of, panels_on
 from .program import read_pages
 
 # Table.find_x and backwards.py's checks of other values do what these sentences say.
@@ -32,35 +31,33 @@ def numbers(match):
     return tuple(map(Decimal, match.groups()))
 
 
+def last_not_above(value, items, key):
+    return items[bisect.bisect_right(items, value, key=key) - 1]
+
+
 class Table:
     def __init__(self, function, places, part=None):
         self.function, self.places, self.unit = function, places, Decimal(10) ** -places
         self.first, self.last = map(Decimal, part or RANGES[function])
         pages = read_pages(function, places, backwards=True, part=part)
-        self.panels = [panel for page in pages for panel in page.split("\nSection ")[1:]]
-        self.sections = {numbers(HEADING.match(panel)) for panel in self.panels}
-        self.first_entry, self.last_entry = self.rows(0)[0][1], self.rows(-1)[-1][1]
+        self.panels = list(panels_on(pages))
+        self.first_entry = self.panels[0].rows[0].entry
+        self.last_entry = self.panels[-1].rows[-1].entry
         instructions = INSTRUCTIONS.format(
             places=f"{places} place{'s' * (places > 1)}",
             limit=" (up to the last entry)" * (self.last_entry < 1),
             other_values=OTHER_VALUES[function],
         )
-        self.listed = pages[0].split(instructions)[1].partition("\nSection ")[0].splitlines()
+        self.listed = opening_of(pages[0]).split(instructions)[1].splitlines()
         self.errors = [numbers(ERROR_LINE.fullmatch(line)) for line in self.listed]
 
-    @functools.cache
-    def rows(self, index):
-        return list(read_rows(self.panels[index]))
-
     def find_x(self, value, halves):
-        indexes = range(len(self.panels))
-        index = bisect.bisect_right(indexes, value, key=lambda k: self.rows(k)[0][1]) - 1
-        rows = self.rows(index)
-        x, entry, d = rows[bisect.bisect_right(rows, value, key=lambda row: row[1]) - 1]
+        panel = last_not_above(value, self.panels, key=lambda panel: panel.rows[0].entry)
+        x, entry, d, section = last_not_above(value, panel.rows, key=lambda row: row.entry)
         if d is None:
             return x
         fraction = ((value - entry) / self.unit / d).quantize(Decimal(10) ** -len(str(d)), halves)
-        return x + fraction * Decimal(HEADING.match(self.panels[index])[3])
+        return x + fraction * section.step
 
     def error_at(self, x):
         """Where two lines meet, both errors have to hold."""
@@ -71,7 +68,7 @@ def modeled_list(table):
     """Works out the list from the rule's words, trying every width for every piece."""
     function, piece = table.function, PIECE[table.function]
     first, last = table.first, table.last
-    needed = max(error for *_, error in table.sections) * table.unit
+    needed = max(panel.section.error for panel in table.panels) * table.unit
     widths = [Decimal(digit).scaleb(power) for power in range(-20, 2) for digit in (1, 2, 5)]
 
     def rise(upper, width):

@@ -3,7 +3,7 @@ import re
 from decimal import Decimal
 
 from .curves import RANGES, is_true_x_within, rounded, true_value
-from .pages import HEADING, read_rows
+from .pages import panels_on
 from .program import read_pages, start
 
 EXAMPLE = re.compile(
@@ -18,10 +18,11 @@ BACKWARD_EXAMPLE = re.compile(
 )
 
 
-def check_example(function, unit, step, rows, example):
+def check_example(function, unit, panel):
+    example = map(Decimal, EXAMPLE.search(panel.text).groups())
     x, fraction, row_x, entry, factor, difference, product, added, answer, truth = example
-    assert (row_x, entry, difference) in rows
-    assert x == row_x + fraction * step and factor == fraction
+    assert (row_x, entry, difference, panel.section) in panel.rows
+    assert x == row_x + fraction * panel.section.step and factor == fraction
     assert product == fraction * difference and added == rounded(product)
     assert answer == entry + added * unit
     assert truth == rounded(true_value(function, x), unit / 100)
@@ -31,11 +32,12 @@ def places_in(number):
     return len(number.partition(".")[2])
 
 
-def check_backward_example(function, unit, step, rows, panel):
-    printed = BACKWARD_EXAMPLE.search(panel).groups()
+def check_backward_example(function, unit, panel):
+    step = panel.section.step
+    printed = BACKWARD_EXAMPLE.search(panel.text).groups()
     value, units, noun, row_x, label_1, d, fraction, label_2, factor, found, label_3, truth = printed
-    assert value == EXAMPLE.search(panel)[9]
-    x, entry, difference = [row for row in rows if row[1] <= Decimal(value)][-1]
+    assert value == EXAMPLE.search(panel.text)[9]
+    x, entry, difference, _ = [row for row in panel.rows if row.entry <= Decimal(value)][-1]
     assert (row_x, d and int(d), factor) == (f"{x:f}", difference, f"{step:f}")
     assert int(units) * unit == Decimal(value) - entry and (noun == "unit") == (units == "1")
     if difference is None:
@@ -57,18 +59,18 @@ def check_page(function, places, page, backwards=False, part=None):
     assert len(lines) <= 60 and max(map(len, lines)) <= 80, page
     unit = Decimal(10) ** -places
     first = expected = None
-    for panel in page.split("\nSection ")[1:]:
-        start, end, step, error = map(Decimal, HEADING.match(panel).groups())
+    for panel in panels_on([page]):
+        start, end, step, error = panel.section
         assert error <= Decimal("1.5")
-        rows = list(read_rows(panel))
         if first is None:
-            first = expected = rows[0][0]
-        if rows[0][0] == start:
-            check_example(function, unit, step, rows, map(Decimal, EXAMPLE.search(panel).groups()))
+            first = expected = panel.rows[0].x
+        opens_section = panel.rows[0].x == start
+        if opens_section:
+            check_example(function, unit, panel)
             if backwards:
-                check_backward_example(function, unit, step, rows, panel)
-        assert ("Backwards" in panel) == (backwards and rows[0][0] == start)
-        for x, entry, difference in rows:
+                check_backward_example(function, unit, panel)
+        assert ("Backwards" in panel.text) == (backwards and opens_section)
+        for x, entry, difference, _ in panel.rows:
             assert x == expected and start <= x <= end, x
             assert entry == rounded(true_value(function, x), unit), x
             if difference is None:
