@@ -17,8 +17,8 @@ from helpers.pages import opening_of, rows_on
 from helpers.program import first_page, read_pages
 
 INSTRUCTIONS = re.compile(
-    r"(?P<subject>COMMON LOGARITHMS|SINES OF DEGREES) TO (?P<places>\d+) PLACES?"
-    r"(?:, FROM (?P<title_from>[\d.]+) TO (?P<title_to>[\d.]+))? page 1 of \d+ "
+    r"(?P<title>(?P<subject>COMMON LOGARITHMS|SINES OF DEGREES) TO (?P<places>\d+) PLACES?"
+    r"(?:, FROM (?P<title_from>[\d.]+) TO (?P<title_to>[\d.]+))?) page 1 of \d+ "
     # Panel.rows does what these sentences say.
     r"Every entry is correctly rounded\. Read down each column\. Where an entry's first digits are "
     r"blank, take them from the nearest full entry above it\. "
@@ -109,55 +109,86 @@ def numbers_outside(function, part):
     return [x for x in near if lowest <= x < first or last < x <= highest]
 
 
-def follow_instructions(function, places, pages, beyond_the_table, part=None):
-    """Each answer is within its error, unless the page rightly says that the number is outside."""
-    opening = " ".join(opening_of(pages[0]).partition("\nTo read backwards")[0].split())
+def read_instructions(page):
+    """Returns what the page's title and instructions say, by the names in INSTRUCTIONS."""
+    opening = " ".join(opening_of(page).partition("\nTo read backwards")[0].split())
     said = INSTRUCTIONS.fullmatch(opening)
     assert said, opening
-    assert (SUBJECTS[said["subject"]], int(said["places"])) == (function, places)
-    unit, sign = Decimal(said["unit"]), 1 if said["verb"] == "Add" else -1
+    return said
 
-    rows = list(rows_on(pages))
-    xs = [row.x for row in rows]
-    first, last = part or RANGES[function]
 
-    def look_up(x):
+class Reader:
+    """Someone who has these pages, and does what their instructions say."""
+
+    def __init__(self, function, pages, part):
+        self.function, self.part = function, part
+        self.said = read_instructions(pages[0])
+        self.unit = Decimal(self.said["unit"])
+        self.sign = 1 if self.said["verb"] == "Add" else -1
+        self.identities = [
+            [read_side(side) for side in identity.split(" = ")]
+            for identity in self.said["identities"].split(", ")
+        ]
+        self.rows = list(rows_on(pages))
+        self.xs = [row.x for row in self.rows]
+
+    def look_up(self, x):
         """Yields an answer and its stated error, for each way of rounding a half.
 
         Yields nothing if the instructions say that they aren't for this x.
         """
+        said = self.said
         if said["from"] and not Decimal(said["from"]) <= x <= Decimal(said["to"]):
+            first, last = self.part or RANGES[self.function]
             assert not first <= x <= last, f"{x} is turned away, but is from {first} to {last}"
             return
-        row = rows[FIND_ROW[said["row"]](xs, x)]
+        row = self.rows[FIND_ROW[said["row"]](self.xs, x)]
         fraction = (x - row.x) / row.section.step
         assert 0 <= fraction < 1, f"{x} isn't a fraction of a step past {row.x}"
         assert row.difference is not None or x == row.x, f"{x} is past the closing row, {row.x}"
         product = row.difference * fraction if fraction else fraction
         for halves in (ROUND_HALF_UP, ROUND_HALF_DOWN):
-            yield row.entry + sign * product.quantize(1, halves) * unit, row.section.error * unit
+            added = self.sign * product.quantize(1, halves)
+            yield row.entry + added * self.unit, row.section.error * self.unit
 
-    between_rows = [row.x + row.section.step * share / 100 for row in rows[:-1] for share in (1, 50, 99)]
-    for x in xs + between_rows + numbers_outside(function, part):
-        truth = true_value(function, x)
-        for answer, error in look_up(x):
-            assert abs(answer - truth) <= error, (function, places, part, x)
 
-    identities = [
-        [read_side(side) for side in identity.split(" = ")]
-        for identity in said["identities"].split(", ")
+def check_title(said, function, places):
+    assert (SUBJECTS[said["subject"]], int(said["places"])) == (function, places)
+    assert (said["from"], said["to"]) == (said["title_from"], said["title_to"]), said.string
+
+
+def check_between_rows(reader):
+    between_rows = [
+        row.x + row.section.step * share / 100 for row in reader.rows[:-1] for share in (1, 50, 99)
     ]
+    for x in reader.xs + between_rows + numbers_outside(reader.function, reader.part):
+        truth = true_value(reader.function, x)
+        for answer, error in reader.look_up(x):
+            assert abs(answer - truth) <= error, (reader.said["title"], x)
+
+
+def check_identities(identities):
     for left, right in identities:
         for x in (0.3, 2, 37, 140):
             assert math.isclose(left.value(x), right.value(x)), (left, right)
 
-    for wanted, argument in beyond_the_table:
-        x, times, added = bring_into_table(function, identities, wanted, argument)
-        truth = Decimal(ROUGH[wanted](float(argument)))
-        for answer, error in look_up(x):
-            assert abs(times * answer + added - truth) <= error, (places, part, wanted, argument)
 
-    assert (said["from"], said["to"]) == (said["title_from"], said["title_to"]), opening
+def check_other_numbers(reader, questions):
+    for wanted, argument in questions:
+        x, sign, added = bring_into_table(reader.function, reader.identities, wanted, argument)
+        truth = Decimal(ROUGH[wanted](float(argument)))
+        for answer, error in reader.look_up(x):
+            result = sign * answer + added
+            assert abs(result - truth) <= error, (reader.said["title"], wanted, argument)
+
+
+def follow_instructions(function, places, pages, questions, part=None):
+    """Each answer is within its error, unless the page rightly says that the number is outside."""
+    reader = Reader(function, pages, part)
+    check_title(reader.said, function, places)
+    check_between_rows(reader)
+    check_identities(reader.identities)
+    check_other_numbers(reader, questions)
 
 
 def check_instructions(function, places, backwards=False, part=None):
