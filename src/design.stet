@@ -110,6 +110,7 @@ pub fn Design.new(range: Range, places: Places, backwards: Bool) -> Design {
   if position.lines_used > page_lines { panic("the instructions don't fit on one page") }
   for count, section in planned {
     invariant sections.size == count and position == position_after(x_errors, sections, count)
+    invariant every k in 0..count { sections[k].section == planned[k] }
     invariant every placed in sections {
       placed.is_sound(range.curve, places)
         and stated_error(placed.section.bend) <= largest
@@ -119,7 +120,9 @@ pub fn Design.new(range: Range, places: Places, backwards: Bool) -> Design {
 
     format = RowFormat(range.curve, places, section, closes_table: section.to == range.to)
     placement = position.place(format.row_count(), format.columns, example_lines)
-    sections.push(PlacedSection { section, format, placement })
+    next = PlacedSection { section, format, placement }
+    prove next.is_sound(range.curve, places)
+    sections.push(next)
   }
 
   proof if x_errors is some(lines) {

@@ -1,5 +1,5 @@
 // Sets a section's rows in columns: an argument, an entry, and the difference to the next entry.
-import ./curve { Argument, Curve, Places, Step, argument_places, one }
+import ./curve { Argument, Curve, Places, argument_places, one }
 import ./digits { put_decimal, put_last_digits }
 import ./engine { is_smooth }
 import ./layout { ColumnCount, Panel, group_rows, lines_for, page_lines, page_width }
