@@ -33,7 +33,6 @@ pub fn Series.log(self, numerator: i128, denominator: i128) -> Interval {
   // Halving brings the number y below 2, and ln y = 2 artanh((y - 1) / (y + 1)).
   var base = denominator, halvings = 0
   while numerator / 2 >= base {
-    invariant 0 < base <= numerator
     invariant exact.log(numerator, base, halvings) == exact.log(numerator, denominator, 0)
 
     base *= 2

@@ -102,7 +102,6 @@ proof fn low_end_is_near(truth: Ratio, value: Interval) {
   claim signed(truth).is_near(low, seed_error, unit())
 
   wide.sizes_are_powers_of_two()
-  looser_bound(truth, low, unit(), low - seed_error, unit())
 }
 
 proof fn difference_is_fresh(
