@@ -16,8 +16,8 @@ Build the program, which writes tmp/main, and then ask it for a table:
 
 - The first word chooses the function. `log` gives the common logarithms of 1 to 10, and `sin` gives
   the sines of 0 to 90 degrees, with decimal fractions of a degree.
-- `--places` is the number of decimal places in each entry, from 1 to 18. More places need closer
-  rows, and so more pages.
+- `--places` is the number of decimal places in each entry, from 1 to 18. More places usually
+  need closer rows, and so more pages.
 - `--pages` is the most pages that you're willing to print, instructions included. It's only a
   limit, so spare pages don't make a table any finer.
 
